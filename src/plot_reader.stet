@@ -1,0 +1,124 @@
+// Reads a plot file in HP-GL, and returns the lines that a plotter would draw for it.
+import scan { Scanner }
+import ./geometry { Line, Point }
+import ./pen { Pen }
+
+// A drawing is read in millionths of a plotter unit, since enlarging it makes fractions matter.
+pub const steps_per_unit = 1_000_000
+
+const max_units = 1 << 30  // This is the range of a number in HP-GL/2.
+const max_steps = max_units * steps_per_unit
+
+const digits = ascii_set_where(c => c is '0'..='9')
+const number_start = ascii_set("+-.0123456789")
+const blanks = ascii_set(" \t\r\n")
+const between_instructions = ascii_set("; \t\r\n")
+
+// The numbers are in steps, and `offset` is where the instruction starts in the file.
+data Instruction { name: Text, numbers: List<Int>, offset: Size }
+
+type Plotter { pen: Pen, is_relative: Bool = false }
+
+// Why an instruction can't be followed, in words that go after its name.
+table Refusal  | message: Str {
+  unsupported  | "isn't supported: export the drawing as straight lines (PU, PD, PA and PR)"
+  unpaired     | "has an x with no y"
+  out_of_range | "moves the pen beyond a plotter's range"
+  bad_pen      | "takes one pen number"
+}
+
+// Returns the lines in the order they're drawn, with their coordinates in steps.
+pub fn read(text: Str) -> List<Line> {
+  var scanner = scan.new(text), plotter = Plotter { pen: Pen() }
+  while read_instruction(edit scanner) is some(instruction) {
+    plotter.follow(instruction) catch refusal {
+      fail scanner.error_at(instruction.offset, "{instruction.name} {refusal.message}")
+    }
+  }
+
+  plotter.pen.ink
+}
+
+fn Plotter.follow(edit self, instruction: Instruction) {
+  match instruction.name {
+    "PU" => @pen.lift()
+    "PD" => @pen.lower()
+    "PA" => @is_relative = false
+    "PR" => @is_relative = true
+    else => return @set_up(instruction)
+  }
+
+  @move_through(instruction.numbers)
+}
+
+fn Plotter.set_up(edit self, instruction: Instruction) {
+  match instruction.name {
+    "IN" => {
+      @pen.lift()
+      @pen.move_to(Point(0, 0))
+      @pen.set_held(true)
+      @is_relative = false
+    }
+    "SP" => match instruction.numbers {
+      [] | [0] => @pen.set_held(false)
+      [number] if number >= steps_per_unit => @pen.set_held(true)
+      else => fail Refusal.bad_pen
+    }
+    else => fail Refusal.unsupported
+  }
+}
+
+fn Plotter.move_through(edit self, coordinates: [Int]) {
+  for pair in coordinates.chunks(2) {
+    [x, y] = pair else fail Refusal.unpaired
+    target = if @is_relative { Point(@pen.at.x + x, @pen.at.y + y) } else { Point(x, y) }
+    if max(target.x.abs(), target.y.abs()) > max_steps { fail Refusal.out_of_range }
+    @pen.move_to(target)
+  }
+}
+
+// An instruction ends at a semicolon, or where the next one begins. Returns none after the last.
+fn read_instruction(edit scanner: Scanner) -> Instruction? {
+  scanner.skip_while(between_instructions)
+  if scanner.is_at_end() { return none }
+
+  offset = scanner.offset()
+  for _ in 0..2 {
+    if scanner.next() is not some('A'..='Z' | 'a'..='z') {
+      fail scanner.error_at(offset, "expected a two-letter instruction")
+    }
+  }
+
+  name = scanner.text_since(offset).upper_ascii()
+  Instruction { name, numbers: read_numbers(edit scanner), offset }
+}
+
+fn read_numbers(edit scanner: Scanner) -> List<Int> {
+  var numbers = List<Int>()
+  scanner.skip_while(blanks)
+  while scanner.peek_byte() is some(byte) and number_start.has(byte) {
+    numbers.push(read_number(edit scanner))
+    scanner.skip_while(blanks)
+    if scanner.eat(",") { scanner.skip_while(blanks) }
+  }
+
+  numbers
+}
+
+// Returns the number in steps. Places after the sixth are dropped.
+fn read_number(edit scanner: Scanner) -> Int {
+  offset = scanner.offset()
+  is_negative = not scanner.eat("+") and scanner.eat("-")
+  whole = scanner.eat_while(digits)
+  fraction = if scanner.eat(".") { scanner.eat_while(digits) } else { "" }
+  if whole.size + fraction.size == 0 or scanner.peek_byte() == '.' {
+    fail scanner.error_at(offset, "expected a number")
+  }
+
+  if "{whole}{fraction.first_bytes(6).pad_end(6, '0')}".to_int() is some(steps)
+      and steps <= max_steps {
+    return if is_negative { -steps } else { steps }
+  }
+
+  fail scanner.error_at(offset, "this number is beyond a plotter's range")
+}

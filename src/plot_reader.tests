@@ -1,0 +1,74 @@
+fn in_steps(lines: [Line]) -> List<Line> {
+  n = steps_per_unit
+  lines.map(line => Line(line.from.x * n, line.from.y * n, line.to.x * n, line.to.y * n))
+}
+
+fn refusal(text: Str) -> Text {
+  _ = read(text) catch e { return "{e.line}:{e.column} {e.message}" }
+  "accepted"
+}
+
+test "only moves with the pen down are drawn" {
+  expect read("IN;PU1,2;PD3,4,5,6;PU7,8,9,9;PD;PA0,1;PU;")
+    == in_steps([Line(1, 2, 3, 4), Line(3, 4, 5, 6), Line(9, 9, 0, 1)])
+  expect read("PA1,1,2,2;PR3,3;").is_empty()
+  expect read("").is_empty()
+}
+
+test "relative steps last until PA or IN" {
+  expect read("PR5,5;PD1,0;PU0,-2;PD-1,0;PA9,9;")
+    == in_steps([Line(5, 5, 6, 5), Line(6, 3, 5, 3), Line(5, 3, 9, 9)])
+  expect read("PR;PD5,5;IN;PD1,1,2,2;")
+    == in_steps([Line(0, 0, 5, 5), Line(0, 0, 1, 1), Line(1, 1, 2, 2)])
+}
+
+test "a pen that's lowered and lifted leaves a dot" {
+  expect read("PU3,4;PD;PU5,5;") == in_steps([Line(3, 4, 3, 4)])
+}
+
+test "a pen that's been put away draws nothing" {
+  expect read("{each("SP0", "SP")};PD1,1;SP2;PD2,2;") == in_steps([Line(1, 1, 2, 2)])
+}
+
+test "the ways to spell one line" {
+  text = each("pu1,2pd3,-4", "PU 1 2 ;\r\nPD 3 , -4\r\n", "PU+1+2;;PD3-4,;", "PU1.,2.0PDPA3,\n-4")
+  expect read(text) == in_steps([Line(1, 2, 3, -4)])
+}
+
+test "fractions are kept" {
+  expect read("PD.5,-1.23456789") == [Line(0, 0, 500_000, -1_234_567)]
+}
+
+test "a mistake is reported with its place" {
+  expect refusal("IN;\n PD1,2,3;") == "2:2 PD has an x with no y"
+  expect refusal("PU0,0;CI50;").starts_with("1:7 CI isn't supported")
+  expect refusal("PD1,2,,3,4") == "1:7 expected a two-letter instruction"
+  expect refusal("PD1,2;P") == "1:7 expected a two-letter instruction"
+  expect refusal("PD-,2") == "1:3 expected a number"
+  expect refusal("PD1.2.3") == "1:3 expected a number"
+  expect refusal("SP-1") == "1:1 SP takes one pen number"
+}
+
+test "the pen stays within a plotter's range" {
+  expect refusal("PD1073741824,-1073741824") == "accepted"
+  expect refusal("PD1073741825,0") == "1:3 this number is beyond a plotter's range"
+  expect refusal("PD0,99999999999999999999") == "1:5 this number is beyond a plotter's range"
+  expect refusal("PR1073741824,0,1,0") == "1:1 PR moves the pen beyond a plotter's range"
+}
+
+data Move { x: i8, y: i8, is_down: Bool, is_relative: Bool }
+
+test "any mix of absolute and relative moves draws just those with the pen down" (
+  moves: List<Move>,
+) {
+  var text = "", at = Point(0, 0), expected = List<Line>()
+  for move in moves {
+    text.add(if move.is_down { "PD;" } else { "PU;" })
+    to = Point(move.x, move.y)
+    text.add(if move.is_relative { "PR{to.x - at.x},{to.y - at.y};" } else { "PA{to.x},{to.y};" })
+    if move.is_down and to != at { expected.push(Line { from: at, to }) }
+    at = to
+  }
+
+  expect read(text).filter(line => not line.is_dot()) == in_steps(expected)
+}
