@@ -12,12 +12,15 @@ const max_steps = max_units * steps_per_unit
 const digits = ascii_set_where(c => c is '0'..='9')
 const number_start = ascii_set("+-.0123456789")
 const blanks = ascii_set(" \t\r\n")
-const between_instructions = ascii_set("; \t\r\n")
+const serial_settings = ascii_set("0123456789;:")
+
+// Old programs pad a file with NUL or Ctrl-Z.
+const between_instructions = ascii_set("; \t\r\n\u{0}\u{1a}")
 
 // The numbers are in steps, and `offset` is where the instruction starts in the file.
 data Instruction { name: Text, numbers: List<Int>, offset: Size }
 
-type Plotter { pen: Pen, is_relative: Bool = false }
+type Plotter { pen: Pen, is_relative: Bool = false, is_page_over: Bool = false }
 
 // Why an instruction can't be followed, in words that go after its name.
 table Refusal  | message: Str {
@@ -25,11 +28,13 @@ table Refusal  | message: Str {
   unpaired     | "has an x with no y"
   out_of_range | "moves the pen beyond a plotter's range"
   bad_pen      | "takes one pen number"
+  second_page  | "draws on a second page: put each sign in its own file"
 }
 
 // Returns the lines in the order they're drawn, with their coordinates in steps.
 pub fn read(text: Str) -> List<Line> {
-  var scanner = scan.new(text), plotter = Plotter { pen: Pen() }
+  var scanner = scan.new(text.trim_prefix("\u{feff}"))
+  var plotter = Plotter { pen: Pen() }
   while read_instruction(edit scanner) is some(instruction) {
     plotter.follow(instruction) catch refusal {
       fail scanner.error_at(instruction.offset, "{instruction.name} {refusal.message}")
@@ -48,6 +53,7 @@ fn Plotter.follow(edit self, instruction: Instruction) {
     else => return @set_up(instruction)
   }
 
+  if @is_page_over and @pen.is_drawing() { fail Refusal.second_page }
   @move_through(instruction.numbers)
 }
 
@@ -64,6 +70,16 @@ fn Plotter.set_up(edit self, instruction: Instruction) {
       [number] if number >= steps_per_unit => @pen.set_held(true)
       else => fail Refusal.bad_pen
     }
+    "DF" => @is_relative = false
+    "PG" => {
+      @pen.lift()
+      @is_page_over = not @pen.ink.is_empty()
+    }
+    // Speed, force, line style, paper size and the scaling points don't change where a line goes.
+    "VS" | "FS" | "AS" | "LT" | "PT" | "PW" | "PS" | "IP" => {}
+    // Scaling, a window and rotation would, so they're accepted only where they're switched off.
+    "SC" | "IW" if instruction.numbers.is_empty() => {}
+    "RO" if instruction.numbers is [] | [0] => {}
     else => fail Refusal.unsupported
   }
 }
@@ -79,7 +95,7 @@ fn Plotter.move_through(edit self, coordinates: [Int]) {
 
 // An instruction ends at a semicolon, or where the next one begins. Returns none after the last.
 fn read_instruction(edit scanner: Scanner) -> Instruction? {
-  scanner.skip_while(between_instructions)
+  skip_to_instruction(edit scanner)
   if scanner.is_at_end() { return none }
 
   offset = scanner.offset()
@@ -91,6 +107,16 @@ fn read_instruction(edit scanner: Scanner) -> Instruction? {
 
   name = scanner.text_since(offset).upper_ascii()
   Instruction { name, numbers: read_numbers(edit scanner), offset }
+}
+
+// Also skips sequences such as `ESC.I81;;17:`, which set up the serial line and draw nothing.
+fn skip_to_instruction(edit scanner: Scanner) {
+  scanner.skip_while(between_instructions)
+  while scanner.eat("\u{1b}.") {
+    _ = scanner.next()
+    scanner.skip_while(serial_settings)
+    scanner.skip_while(between_instructions)
+  }
 }
 
 fn read_numbers(edit scanner: Scanner) -> List<Int> {

@@ -56,6 +56,29 @@ test "the pen stays within a plotter's range" {
   expect refusal("PR1073741824,0,1,0") == "1:1 PR moves the pen beyond a plotter's range"
 }
 
+const exported = "\u{feff}\u{1b}.(;\u{1b}.I81;;17:IN;IP0,0,9,9;SC;RO0;VS20;LT;PG;SP1;PR;DF;"
+  + "PU1,2;PD3,4;PU;SP0;PG;\u{1b}.Z\u{1a}\u{0}"
+
+test "what a drawing program puts around its lines is passed over" {
+  expect read(exported) == in_steps([Line(1, 2, 3, 4)])
+}
+
+test "an instruction that would change the drawing is never skipped" {
+  text = each("SC0,1,0,1", "IW0,0,5,5", "RO90", "AA0,0,90", "LBCHOP BAR\u{3}", "PE<=?")
+  expect refusal(text).starts_with("1:1 {text.first_bytes(2)} isn't supported")
+}
+
+test "two pages aren't drawn over each other" {
+  expect refusal("PD1,1;PG;PA0,0;PD2,2").starts_with("1:16 PD draws on a second page")
+}
+
+test "a damaged file is read or refused, with no panic" (position: u8, new_byte: u8?) {
+  var bytes = copy exported.bytes
+  index = Int(position) % bytes.size
+  if new_byte is some(byte) { bytes[index] = byte } else { bytes.truncate(index) }
+  _ = refusal(bytes.utf8_lossy())
+}
+
 data Move { x: i8, y: i8, is_down: Bool, is_relative: Bool }
 
 test "any mix of absolute and relative moves draws just those with the pen down" (
