@@ -1,0 +1,21 @@
+import ./geometry { Line }
+import ./plot_reader
+
+// Small coordinates make generated lines often meet each other, and the edges of things.
+pub type Small = Int where 0 <= it <= 40
+pub data SmallLine { from_x: Small, from_y: Small, to_x: Small, to_y: Small }
+
+pub fn SmallLine.line(self, times: Int = 1) -> Line {
+  Line(@from_x * times, @from_y * times, @to_x * times, @to_y * times)
+}
+
+pub fn lines_of(small: [SmallLine], times: Int = 1) -> List<Line> {
+  small.map(each => each.line(times))
+}
+
+// Reads a plot whose coordinates are whole, and returns its lines in plotter units.
+pub fn read_units(plot: Str) -> List<Line> {
+  n = plot_reader.steps_per_unit
+  lines = plot_reader.read(plot)
+  lines.map(line => Line(line.from.x / n, line.from.y / n, line.to.x / n, line.to.y / n))
+}
