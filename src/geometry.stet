@@ -13,3 +13,43 @@ pub fn Line.new(from_x: Int, from_y: Int, to_x: Int, to_y: Int) -> Line {
 }
 
 pub fn Line.is_dot(self) -> Bool { @from == @to }
+
+// A rectangle includes its edges.
+pub data Rect { left: Int, bottom: Int, right: Int, top: Int }
+
+pub fn Rect.width(self) -> Int { @right - @left }
+pub fn Rect.height(self) -> Int { @top - @bottom }
+
+pub fn Rect.has(self, point: Point) -> Bool {
+  @left <= point.x <= @right and @bottom <= point.y <= @top
+}
+
+pub fn Rect.has_line(self, line: Line) -> Bool { @has(line.from) and @has(line.to) }
+
+pub fn Rect.union(self, other: Rect) -> Rect {
+  Rect {
+    left: min(@left, other.left),
+    bottom: min(@bottom, other.bottom),
+    right: max(@right, other.right),
+    top: max(@top, other.top),
+  }
+}
+
+pub fn Line.bounds(self) -> Rect {
+  Rect {
+    left: min(@from.x, @to.x),
+    bottom: min(@from.y, @to.y),
+    right: max(@from.x, @to.x),
+    top: max(@from.y, @to.y),
+  }
+}
+
+// The smallest rectangle around the lines.
+pub fn bounds(lines: [Line]) -> Rect {
+  require not lines.is_empty()
+  claim every line in lines { result.has_line(line) }
+
+  var around = lines[0].bounds()
+  for line in lines { around = around.union(line.bounds()) }
+  around
+}
