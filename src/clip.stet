@@ -26,6 +26,18 @@ pub spec fn is_part_of(piece: Line, line: Line) -> Bool {
   lies_on(piece.from, line) and lies_on(piece.to, line)
 }
 
+// Whether the place that's `part / whole` of the way to `end` is from `low` to `high`.
+spec fn is_between(low: Int, high: Int, start: Int, end: Int, part: Int, whole: Int) -> Bool {
+  0 <= part <= whole
+    and whole >= 1
+    and (low - start) * whole <= (end - start) * part <= (high - start) * whole
+}
+
+spec fn is_inside_at(window: Rect, line: Line, part: Int, whole: Int) -> Bool {
+  is_between(window.left, window.right, line.from.x, line.to.x, part, whole)
+    and is_between(window.bottom, window.top, line.from.y, line.to.y, part, whole)
+}
+
 // How one coordinate changes along a line of `ticks` ticks.
 data Axis { start: Int, end: Int, ticks: Int, ticks_per_unit: Int }
   where ticks >= 1,
@@ -44,6 +56,15 @@ spec fn Axis.is_within(self, tick: Int, low: Int, high: Int) -> Bool {
 fn Axis.ticks_within(self, low: Int, high: Int) -> (Int, Int) {
   claim every tick: Int {
     (result.0 <= tick <= result.1) == @is_within(tick, low, high)
+  }
+
+  claim every part: Int, whole: Int {
+    if is_between(low, high, @start, @end, part, whole) {
+      result.0 * whole <= part * @ticks <= result.1 * whole
+    }
+  } by {
+    mul_monotonic((low - @start) * whole, (@end - @start) * part, @ticks_per_unit)
+    mul_monotonic((@end - @start) * part, (high - @start) * whole, @ticks_per_unit)
   }
 
   if @start == @end {
@@ -75,6 +96,9 @@ fn Axis.at(self, tick: Int) -> Int {
 // Returns none if the line misses the window.
 pub fn clip(line: Line, window: Rect) -> Line? {
   claim if result is some(piece) { window.has_line(piece) and is_part_of(piece, line) }
+  claim every part: Int, whole: Int {
+    if is_inside_at(window, line, part, whole) { result is not none }
+  }
 
   run = max((line.to.x - line.from.x).abs(), 1)
   rise = max((line.to.y - line.from.y).abs(), 1)
