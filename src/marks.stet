@@ -1,0 +1,61 @@
+// Alignment marks. Each corner of a sheet has one, in the middle of the square that it shares with
+// its neighbors. So sheets that meet along a side have two in common, which fixes their angle too.
+import ./geometry { Line, Point }
+import ./grid { Cell, Grid }
+
+const largest_radius = 200  // 5 mm
+
+pub table Corner | rows_up: Int | columns_right: Int {
+  bottom_left    | 0            | 0
+  bottom_right   | 0            | 1
+  top_left       | 1            | 0
+  top_right      | 1            | 1
+}
+
+// Where a mark is on the wall.
+pub fn center(grid: Grid, cell: Cell, corner: Corner) -> Point {
+  // Every mark is worked out as some sheet's bottom left one. Measuring in from a right or a top
+  // edge would put it a unit out when the overlap is odd.
+  window =
+    grid.window(Cell { row: cell.row + corner.rows_up, column: cell.column + corner.columns_right })
+  Point(window.left + grid.area.overlap / 2, window.bottom + grid.area.overlap / 2)
+}
+
+pub fn radius(grid: Grid) -> Int { min(grid.area.overlap / 2, largest_radius) }
+
+// A sheet's four marks, in wall coordinates.
+pub fn lines(grid: Grid, cell: Cell) -> List<Line> {
+  Corner.all.flat_map(corner => shape(center(grid, cell, corner), radius(grid)))
+}
+
+// A cross in a diamond, which can't be taken for lettering.
+fn shape(at: Point, reach: Int) -> List<Line> {
+  (left, right, bottom, top) = (at.x - reach, at.x + reach, at.y - reach, at.y + reach)
+  [
+    Line(at.x, bottom, at.x, top),
+    Line(left, at.y, right, at.y),
+    Line(right, at.y, at.x, top),
+    Line(at.x, top, left, at.y),
+    Line(left, at.y, at.x, bottom),
+    Line(at.x, bottom, right, at.y),
+  ]
+}
+
+pub proof fn marks_match_side_by_side(grid: Grid, left: Cell, right: Cell) {
+  require right.row == left.row, right.column == left.column + 1
+  claim center(grid, left, :bottom_right) == center(grid, right, :bottom_left)
+  claim center(grid, left, :top_right) == center(grid, right, :top_left)
+}
+
+pub proof fn marks_match_one_above_another(grid: Grid, lower: Cell, upper: Cell) {
+  require upper.row == lower.row + 1, upper.column == lower.column
+  claim center(grid, lower, :top_left) == center(grid, upper, :bottom_left)
+  claim center(grid, lower, :top_right) == center(grid, upper, :bottom_right)
+}
+
+pub proof fn marks_fit_their_sheet(grid: Grid, cell: Cell, corner: Corner) {
+  claim grid.window(cell).left + radius(grid) <= center(grid, cell, corner).x
+  claim center(grid, cell, corner).x + radius(grid) <= grid.window(cell).right
+  claim grid.window(cell).bottom + radius(grid) <= center(grid, cell, corner).y
+  claim center(grid, cell, corner).y + radius(grid) <= grid.window(cell).top
+}
