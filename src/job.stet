@@ -1,0 +1,75 @@
+// Plans a job from a drawing and the painter's measurements.
+import ./geometry { Line, Rect }
+import ./grid { PlotArea }
+import ./measure { Length, Paper, Units, in_mm, units_per_mm }
+import ./scale
+import ./tiling { Choice }
+
+const smallest_overlap = 5 * units_per_mm
+
+pub table Problem | message: Str {
+  small_overlap   | "--overlap must be at least 5mm, to leave room for the marks"
+  wide_margin     | "--margin leaves no room on the paper"
+  large_overlap   | "--overlap must be at most a third of the short side, inside the margins"
+  no_wall_size    | "give the wall's --width, its --height or both"
+  empty_wall      | "--width and --height must be more than 0"
+  blank           | "the plot draws nothing"
+  lone_dot        | "the plot is a single dot, so it can't be enlarged"
+  too_tall        | "the drawing is too narrow to fill that --width: give a --height"
+  too_wide        | "the drawing is too flat to fill that --height: give a --width"
+}
+
+// The wall's bottom left corner is 0,0, and it's measured in plotter units.
+pub data Job { wall: Rect, choice: Choice }
+
+pub fn plot_area(paper: Paper, margin: Length, overlap: Length) -> PlotArea {
+  claim if succeeds { result.width + 2 * margin.units == paper.width.units }
+  claim if succeeds { result.height + 2 * margin.units == paper.height.units }
+
+  width = paper.width.units - 2 * margin.units
+  height = paper.height.units - 2 * margin.units
+  if min(width, height) <= 0 { fail Problem.wide_margin }
+  if overlap.units < smallest_overlap { fail Problem.small_overlap }
+  if 3 * overlap.units > min(width, height) { fail Problem.large_overlap }
+  PlotArea { width, height, overlap: overlap.units }
+}
+
+pub fn plan(drawing: [Line], width: Length?, height: Length?, area: PlotArea) -> Job {
+  if drawing.is_empty() { fail Problem.blank }
+  wall = wall_for(geometry.bounds(drawing), width?.units, height?.units)
+  Job { wall, choice: tiling.choose(scale.fit(drawing, wall), area) }
+}
+
+// A side that isn't given follows from the drawing's shape.
+fn wall_for(shape: Rect, width: Units?, height: Units?) -> Rect {
+  if shape.width() == 0 and shape.height() == 0 { fail Problem.lone_dot }
+  if width is none and height is none { fail Problem.no_wall_size }
+  if width == 0 or height == 0 { fail Problem.empty_wall }
+
+  right = width else in_proportion(height, shape.width(), shape.height()) else fail Problem.too_wide
+  top = height else in_proportion(width, shape.height(), shape.width()) else fail Problem.too_tall
+  Rect { left: 0, bottom: 0, right, top }
+}
+
+// Rounds up, so that the side that was given is the one that the lettering fills.
+fn in_proportion(side: Units?, numerator: Int, denominator: Int) -> Units? {
+  length = try side
+  Units.of(try length.mul_div(numerator, denominator, :ceiling))
+}
+
+pub fn Job.summary(self) -> Text {
+  Choice { chosen, other } = @choice
+  grid = chosen.grid
+  instead = "{other.grid.orientation.name} would take {other.sheets.size}"
+  rows = grid.row_count().with_noun("row", "rows")
+  columns = grid.column_count().with_noun("column", "columns")
+  blank = grid.row_count() * grid.column_count() - chosen.sheets.size
+  """
+    Wall:       {size_text(@wall)}
+    Lettering:  {size_text(grid.covered)}
+    Sheets:     {chosen.sheets.size} {grid.orientation.name} ({instead})
+    Layout:     {rows} by {columns}, with {blank} left blank
+    """
+}
+
+fn size_text(rect: Rect) -> Text { "{in_mm(rect.width())} x {in_mm(rect.height())} mm" }

@@ -1,0 +1,44 @@
+fn mm(count: Int) -> Length { Length { units: count * 40 } }
+
+const a4 = Paper { width: mm(297), height: mm(210) }
+const area = PlotArea { width: 267 * 40, height: 180 * 40, overlap: 20 * 40 }
+const frame = [Line(0, 0, 2, 0), Line(2, 0, 2, 1), Line(2, 1, 0, 1), Line(0, 1, 0, 0)]
+
+test "the margins and the overlap have to suit the paper" {
+  expect plot_area(a4, mm(15), mm(20)) == area
+  expect plot_area(a4, mm(15), mm(each(5, 60))).width == area.width
+  expect plot_area(a4, mm(15), mm(4)) fails :small_overlap
+  expect plot_area(a4, mm(15), mm(61)) fails :large_overlap
+  expect plot_area(a4, mm(105), mm(20)) fails :wide_margin
+}
+
+test "either side of the wall gives the other" {
+  wall = Rect { left: 0, bottom: 0, right: 40_000, top: 20_000 }
+  expect plan(frame, mm(1000), none, area).wall == wall
+  expect plan(frame, none, mm(500), area).wall == wall
+}
+
+test "the lettering exactly fills a side that's given alone" (across: u8, up: u8, size: u8) {
+  drawing = [Line(0, 0, Int(across) + 1, Int(up) + 1)]
+  side = Length { units: Int(size) + 1 }
+  expect plan(drawing, side, none, area).choice.chosen.grid.covered.width() == side.units
+  expect plan(drawing, none, side, area).choice.chosen.grid.covered.height() == side.units
+}
+
+test "what can't be scaled is refused" {
+  expect plan([], mm(9), none, area) fails :blank
+  expect plan([Line(1, 1, 1, 1)], mm(9), mm(9), area) fails :lone_dot
+  expect plan(frame, none, none, area) fails :no_wall_size
+  expect plan(frame, mm(9), mm(0), area) fails :empty_wall
+  expect plan([Line(0, 0, each(0, 1), 1 << 40)], mm(9), none, area) fails :too_tall
+  expect plan([Line(0, 0, 1 << 40, each(0, 1))], none, mm(9), area) fails :too_wide
+}
+
+test "the summary compares the two orientations" {
+  expect plan(frame, mm(1000), mm(800), area).summary().lines() == [
+    "Wall:       1000 x 800 mm",
+    "Lettering:  1000 x 500 mm",
+    "Sheets:     10 landscape (portrait would take 14)",
+    "Layout:     3 rows by 4 columns, with 2 left blank",
+  ]
+}
