@@ -1,6 +1,5 @@
-fn mm(count: Int) -> Length { Length { units: count * 40 } }
+import ./measure { a4, mm }
 
-const a4 = Paper { width: mm(297), height: mm(210) }
 const area = PlotArea { width: 267 * 40, height: 180 * 40, overlap: 20 * 40 }
 const frame = [Line(0, 0, 2, 0), Line(2, 0, 2, 1), Line(2, 1, 0, 1), Line(0, 1, 0, 0)]
 

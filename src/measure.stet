@@ -9,6 +9,8 @@ type Amount = Decimal(6)
 
 pub data Length { units: Units }
 
+pub fn mm(count: Int) -> Length { Length { units: count * units_per_mm } }
+
 pub Length is Shown, FromText {
   misfit = "must be a length in mm, cm, m, in or ft, such as 2.5m, and at most 26843m"
 
@@ -43,6 +45,8 @@ pub fn in_mm(units: Int) -> Text {
 
 // The width lies along the plotter's x axis.
 pub data Paper { width: Length, height: Length }
+
+pub const a4 = Paper { width: mm(297), height: mm(210) }
 
 table spelled_out(paper: Str) -> Str? {
   "a4"      => "297x210mm"
