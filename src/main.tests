@@ -30,6 +30,7 @@ test "a letter is enlarged onto three sheets, and the blank one isn't written" w
     expect saved("job/R1C2.plt").contains("SP1;\nPU0,0;\nPD6120,0;\nPU;\n")
     expect saved("job/R2C1.plt").contains("SP1;\nPU0,5600;\nPD0,0;\nPU;\n")
     expect read_file("job/R2C2.plt") is none
+    expect saved("job/map.plt").starts_with("IN;") and saved("job/map.svg").starts_with("<svg")
   })
 }
 

@@ -1,6 +1,6 @@
 // Alignment marks. Each corner of a sheet has one, in the middle of the square that it shares with
 // its neighbors. So sheets that meet along a side have two in common, which fixes their angle too.
-import ./geometry { Line, Point }
+import ./geometry { Line, Point, Rect }
 import ./grid { Cell, Grid }
 
 const largest_radius = 200  // 5 mm
@@ -19,6 +19,11 @@ pub fn center(grid: Grid, cell: Cell, corner: Corner) -> Point {
   window =
     grid.window(Cell { row: cell.row + corner.rows_up, column: cell.column + corner.columns_right })
   Point(window.left + grid.area.overlap / 2, window.bottom + grid.area.overlap / 2)
+}
+
+// The rectangle that has a sheet's marks at its corners.
+pub fn frame(grid: Grid, cell: Cell) -> Rect {
+  Line { from: center(grid, cell, :bottom_left), to: center(grid, cell, :top_right) }.bounds()
 }
 
 pub fn radius(grid: Grid) -> Int { min(grid.area.overlap / 2, largest_radius) }

@@ -11,9 +11,20 @@ pub const lettering_pen = 1
 
 pub fn write(grid: Grid, sheet: Sheet, mark_pen: PenNumber) -> Text {
   guides = marks.lines(grid, sheet.cell) + name_lines(grid, sheet.cell)
+  write_page(grid, sheet.cell, sheet.lines, guides, mark_pen)
+}
+
+// Plots lines that are given in wall coordinates, and lie inside the cell's window.
+pub fn write_page(
+  grid: Grid,
+  cell: Cell,
+  lettering: [Line],
+  guides: [Line],
+  mark_pen: PenNumber,
+) -> Text {
   plot_writer.write([
-    Layer { pen: lettering_pen, lines: on_plotter(grid, sheet.cell, sheet.lines) },
-    Layer { pen: mark_pen, lines: on_plotter(grid, sheet.cell, guides) },
+    Layer { pen: lettering_pen, lines: on_plotter(grid, cell, lettering) },
+    Layer { pen: mark_pen, lines: on_plotter(grid, cell, guides) },
   ])
 }
 
