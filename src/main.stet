@@ -3,6 +3,7 @@ import cli
 import file_trees { TreeWriter }
 import io
 import system
+import ./assembly_list
 import ./assembly_map
 import ./geometry { Line }
 import ./job { Job }
@@ -93,6 +94,7 @@ fn save(folder: Path, planned: Job, mark_pen: PenNumber) {
   file_trees.save_tree_with(folder, settings, (edit tree) => {
     add_file(edit tree, "map.plt", assembly_map.plot(planned, mark_pen))
     add_file(edit tree, "map.svg", assembly_map.svg(planned).text())
+    add_file(edit tree, "map.txt", assembly_list.write(planned))
     for sheet in tiling.sheets {
       add_file(edit tree, "{sheet.cell.name()}.plt", sheet_plot.write(tiling.grid, sheet, mark_pen))
     }

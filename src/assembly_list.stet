@@ -1,0 +1,31 @@
+// The written part of the assembly map: how to put the sheets together, and where each mark goes.
+import unicode
+import ./grid { Cell, Grid }
+import ./job { Job }
+import ./marks
+import ./measure { in_mm }
+
+const directions = """
+  R1C1 is at the bottom left. Rows go up the wall, and columns go to the right.
+  Hold each sheet with its name upright at the bottom, and overlap it with its
+  neighbors so that their marks meet. Where blank sheets leave a gap, measure.
+
+  Every position is from the wall's bottom left corner. A sheet's four marks are
+  where its Left and Right meet its Bottom and Top, in plotter units (40 to 1 mm).
+  Across and Up give its bottom left mark again, in mm.
+  """
+
+const headings: List<Text> = ["Sheet", "Left", "Right", "Bottom", "Top", "Across", "Up"]
+
+pub fn write(job: Job) -> Text {
+  tiling = job.choice.chosen
+  rows = [headings] + tiling.sheets.map(sheet => row(tiling.grid, sheet.cell))
+  positions = unicode.format_table(rows, [:left, :right, :right, :right, :right, :right, :right])
+  "{job.summary()}\n\n{directions}\n\n{positions}"
+}
+
+fn row(grid: Grid, cell: Cell) -> List<Text> {
+  frame = marks.frame(grid, cell)
+  in_units = [frame.left, frame.right, frame.bottom, frame.top].map(units => "{units}")
+  [cell.name()] + in_units + [in_mm(frame.left), in_mm(frame.bottom)]
+}
