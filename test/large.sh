@@ -1,0 +1,29 @@
+#!/bin/sh
+# Runs jobs far larger than a shop's through the built program, $PROGRAM.
+set -e
+
+# A circle of a million lines, 10 m across.
+awk 'BEGIN {
+  print "PU1000000,0;"
+  for (i = 1; i <= 1000000; i++) {
+    angle = i * 6.283185307 / 1000000
+    printf "PD%.3f,%.3f;\n", 1000000 * cos(angle), 1000000 * sin(angle)
+  }
+}' > circle.plt
+"$PROGRAM" circle.plt --width 10m --out circle > summary
+set -- circle/R*.plt
+grep -q "^Sheets: *$# " summary
+[ "$(cat "$@" | grep -c '^PD')" -gt 1000000 ]
+
+# The corners of a plotter's range, on the largest wall. Billions of sheets between them are blank.
+printf 'PU-1073741824,-1073741824;PD;PU1073741824,1073741824;PD;' > corners.plt
+"$PROGRAM" corners.plt --width 26843m --out corners > summary
+grep -q '^Sheets: *2 ' summary
+
+# The longest line, on the largest paper and on paper that cuts it.
+printf 'PU-1073741824,1073741824;PD1073741824,-1073741824;' > diagonal.plt
+"$PROGRAM" diagonal.plt --width 26843m --paper 26843x26843m --overlap 8000m --out whole > summary
+grep -q '^Sheets: *3 ' summary
+"$PROGRAM" diagonal.plt --width 26843m --paper 300x200m --out cut > summary
+set -- cut/R*.plt
+grep -q "^Sheets: *$# " summary
