@@ -63,7 +63,7 @@ fn run(options: Options) {
 
   save(options.out.path(), planned, options.mark_pen) catch e {
     advice = if e.code == "exists" { ": give --out a new or empty folder" } else { "" }
-    fail Failure.not_saved("{e}{advice}")
+    fail Failure.not_saved("can't create {options.out.text()}: {e}{advice}")
   }
 
   Console.print(planned.summary())

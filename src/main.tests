@@ -44,6 +44,8 @@ test "each kind of mistake has its message and exit code" with scenarios {
     expect run_command("l.plt -o job")
       == refused(2, "give the wall's --width, its --height or both")
     expect run_command("l.plt --width 4 -o job").exit_code == 2
+    expect run_command("l.plt --width 1m -o nowhere/job")
+      == refused(3, "can't create nowhere/job: no such file or folder")
     expect read_file("job/R1C1.plt") is none
   })
 }
