@@ -63,7 +63,6 @@ fn Axis.ticks_within(self, low: Int, high: Int) -> (Int, Int) {
       result.0 * whole <= part * @ticks <= result.1 * whole
     }
   } by {
-    mul_monotonic((low - @start) * whole, (@end - @start) * part, @ticks_per_unit)
     mul_monotonic((@end - @start) * part, (high - @start) * whole, @ticks_per_unit)
   }
 
@@ -87,9 +86,6 @@ fn Axis.at(self, tick: Int) -> Int {
 
   if @start == @end { return @start }
   units = (2 * tick + @ticks_per_unit) / (2 * @ticks_per_unit)
-  spec error = 2 * (units * @ticks_per_unit - tick)
-  proof mul_monotonic(error, @ticks_per_unit, (@end - @start).abs())
-  proof mul_monotonic(-@ticks_per_unit, error, (@end - @start).abs())
   if @start < @end { @start + units } else { @start - units }
 }
 
@@ -113,11 +109,14 @@ pub fn clip(line: Line, window: Rect) -> Line? {
   if first > last { return none }
 
   piece = Line(x.at(first), y.at(first), x.at(last), y.at(last))
+
+  // Both ends are inside the window before they're rounded, and rounding can't pass a whole edge.
   prove x.is_within(first, window.left, window.right)
-  prove x.is_within(last, window.left, window.right)
-  prove y.is_within(first, window.bottom, window.top)
-  prove y.is_within(last, window.bottom, window.top)
-  prove lies_at(piece.from, line, first, ticks)
-  prove lies_at(piece.to, line, last, ticks)
+    and x.is_within(last, window.left, window.right)
+    and y.is_within(first, window.bottom, window.top)
+    and y.is_within(last, window.bottom, window.top)
+
+  // The ticks say how far along the line each end is.
+  prove lies_at(piece.from, line, first, ticks) and lies_at(piece.to, line, last, ticks)
   piece
 }

@@ -41,10 +41,7 @@ fn moves_for(lines: [Line]) -> List<Move> {
   claim result.is_empty() or not result[0].is_down
 
   var moves = List<Move>()
-  for index, line in lines {
-    invariant drawn_by(moves) == lines[..index]
-    invariant moves.is_empty() or not moves[0].is_down
-
+  for line in lines {
     if moves.last()?.to != line.from { moves.push(Move { to: line.from, is_down: false }) }
     moves.push(Move { to: line.to, is_down: true })
   }

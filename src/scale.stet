@@ -15,11 +15,7 @@ fn Ratio.place(self, offset: Int, length: Int, room: Int) -> Int {
   proved require 0 <= offset <= length, @fits(length, room)
   claim 0 <= result <= room
 
-  scaled_length = @of_length(length)
-  scaled_offset = @of_length(offset)
-  prove scaled_length <= room
-  prove 0 <= scaled_offset <= scaled_length
-  (room - scaled_length) / 2 + scaled_offset
+  (room - @of_length(length)) / 2 + @of_length(offset)
 }
 
 // The largest ratio at which `source` fits `target`. A lone dot fits at any ratio.

@@ -55,8 +55,6 @@ pub fn tile(drawing: [Line], area: PlotArea, orientation: Orientation) -> Tiling
     invariant every cell, pieces in by_cell { are_cut_from(pieces, drawing, grid.window(cell)) }
 
     for cell in cells_along(line, grid) {
-      invariant every each, pieces in by_cell { are_cut_from(pieces, drawing, grid.window(each)) }
-
       piece = clip(line, grid.window(cell)) else continue
 
       // A line that only touches a sheet leaves it blank.
