@@ -16,3 +16,22 @@
 5. The lettering fits my wall, and is never stretched or mirrored.
 6. The pen is never sent outside the paper's margins.
 7. A pattern's folder holds one whole job, and nothing that I already had is overwritten.
+
+## Other rules
+- Landscape is chosen when both orientations need the same number of sheets.
+- Sheets are laid from the lettering's bottom left corner. The grid isn't slid about to save paper.
+- The top row and the right column may overhang the wall, and so may their outer marks.
+- The drawing's size is that of its ink. Moves with the pen lifted don't count.
+- A pen that's lowered and lifted in one place leaves a dot, which is ink. A line that only touches
+  a sheet at one point leaves it blank, and so do its marks and its name.
+- Every sheet has all four marks, even beside a blank one. They're 10 mm across, or as wide as the
+  overlap if that's less.
+- All the drawing's pens become pen 1. After `SP0`, nothing is drawn until the next pen or `IN`.
+- `IN` lifts the pen and returns it to 0,0, in absolute steps.
+- Line styles and widths are dropped, so a dashed line is plotted solid.
+- `SC`, `IW` and `RO` are accepted only where they switch their effect off. Drawing on a second page
+  is refused.
+- Coordinates are read to six decimal places. They, and all lengths, are limited to HP-GL/2's range
+  of 2^30 units.
+- A plot doesn't eject its sheet, since not every plotter knows how.
+- The folder that's to hold `--out` has to exist, and `--out` can't be `.`.
