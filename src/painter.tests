@@ -1,8 +1,9 @@
 // Does what the painter does: plots a job, hangs each sheet by its marks where map.txt says, and
-// compares the wall with the drawing. It shares only the plot reader with the program.
+// compares the wall with the drawing. It shares only the plot reader and the font with the program.
 import server/scenarios { read_file, run_command }
+import ./font
 import ./geometry { Line, Point, Rect }
-import ./helpers { Small, read_units }
+import ./helpers { Small, looks_like, read_units }
 import ./main
 
 data Move { x: Small, y: Small, is_down: Bool }
@@ -27,10 +28,19 @@ fn hang(row: Str) -> HungSheet {
   expect centers.map(center => placing.apply(center))
     == [Point(left, bottom), Point(right, bottom), Point(left, top), Point(right, top)]
 
+  // The lettering starts at the wall's corner, so a sheet's place says what its name has to be.
+  (row_name, column_name) = ("R{bottom / (top - bottom) + 1}", "C{left / (right - left) + 1}")
+  expect words[0] == row_name + column_name
+
+  // That name is plotted upright, between the two bottom marks.
+  name = placing.apply_to_lines(read_units(guides)[24..])
+  between = Rect { left: left + 200, bottom: bottom - 200, right: right - 200, top: bottom + 200 }
+  expect looks_like(name, font.draw([row_name + column_name]))
+  expect name.all(line => between.has_line(line))
+
   HungSheet {
     frame: Rect { left, bottom, right, top },
-    lettering: read_units(lettering)
-      .map(line => Line { from: placing.apply(line.from), to: placing.apply(line.to) }),
+    lettering: placing.apply_to_lines(read_units(lettering)),
   }
 }
 
@@ -39,6 +49,10 @@ data Placing { pin: Point, cos: Int, sin: Int, on_wall: Point }
 fn Placing.apply(self, point: Point) -> Point {
   (x, y) = (point.x - @pin.x, point.y - @pin.y)
   Point(@on_wall.x + x * @cos + y * @sin, @on_wall.y - x * @sin + y * @cos)
+}
+
+fn Placing.apply_to_lines(self, lines: [Line]) -> List<Line> {
+  lines.map(line => Line { from: @apply(line.from), to: @apply(line.to) })
 }
 
 fn middle(line: Line) -> Point {

@@ -1,5 +1,5 @@
 import ./grid { Orientation, PlotArea }
-import ./helpers { read_units }
+import ./helpers { looks_like, read_units }
 
 const cell = Cell { row: 0, column: 1 }
 const covered = Rect { left: 0, bottom: 0, right: 20_000, top: 6000 }
@@ -14,6 +14,13 @@ test "a sheet is plotted from its own corner, with its marks and name in their o
 
   name = geometry.bounds(read_units(plot)[1 + 4 * 6..])
   expect name == Rect { left: 4633, bottom: 300, right: 5366, top: 500 }
+}
+
+test "each sheet is plotted with its own name" (row: u8, column: u8) {
+  area = PlotArea { width: 10_000, height: 7000, overlap: 800 }
+  sheet = Sheet { cell: Cell { row, column }, lines: [] }
+  lines = read_units(write(Grid { covered, area, orientation: :landscape }, sheet, 1))
+  expect looks_like(lines[4 * 6..], font.draw(["R{Int(row) + 1}C{Int(column) + 1}"]))
 }
 
 test "marks and names stay inside the margins of any paper" (
