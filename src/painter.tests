@@ -1,17 +1,34 @@
 // Does what the painter does: plots a job, hangs each sheet by its marks where map.txt says, and
-// compares the wall with the drawing. It shares only the plot reader and the font with the program.
+// compares the wall with the drawing and the maps. It reads the saved files by itself.
 import server/scenarios { read_file, run_command }
 import ./font
 import ./geometry { Line, Point, Rect }
-import ./helpers { Small, looks_like, read_units }
+import ./helpers { Small, looks_like }
 import ./main
 
 data Move { x: Small, y: Small, is_down: Bool }
 
 // The sheet's marks are at the corners of `frame`. Everything is in wall coordinates.
-data HungSheet { frame: Rect, lettering: List<Line> }
+data HungSheet { row_name: Text, column_name: Text, frame: Rect, lettering: List<Line> }
 
-fn hang(row: Str) -> HungSheet {
+// A line for each PD. The program's reader won't do, since it merges a dot into the next line.
+fn plotted(plot: Str) -> List<Line> {
+  var lines = List<Line>(), at = Point(0, 0)
+  for instruction in plot.lines() {
+    (x, some(y)) = instruction.trim_suffix(";").cut(',') else continue
+    to = Point(number(x[2..]), number(y))
+    if x.starts_with("PD") { lines.push(Line { from: at, to }) }
+    at = to
+  }
+
+  lines
+}
+
+fn number(text: Str) -> Int {
+  text.to_int() else panic("every coordinate is a whole number")
+}
+
+fn hang(row: Str, lettering_corner: Point) -> HungSheet {
   words = row.words().list()
   [left, right, bottom, top] =
     words[1..5].filter_map(word => word.to_int()) else panic("four numbers")
@@ -19,7 +36,7 @@ fn hang(row: Str) -> HungSheet {
   (lettering, some(guides)) = plot.cut_text("SP2;") else panic("marks have their own pen")
 
   // Each mark has six lines, and the first runs through its center.
-  centers = read_units(guides)[..24].chunks(6).map(mark => middle(mark[0]))
+  centers = plotted(guides)[..24].chunks(6).map(mark => middle(mark[0]))
 
   // Two pins fix the sheet. It's turned and slid to meet them, and never flipped.
   pin = centers[0]
@@ -28,19 +45,22 @@ fn hang(row: Str) -> HungSheet {
   expect centers.map(center => placing.apply(center))
     == [Point(left, bottom), Point(right, bottom), Point(left, top), Point(right, top)]
 
-  // The lettering starts at the wall's corner, so a sheet's place says what its name has to be.
-  (row_name, column_name) = ("R{bottom / (top - bottom) + 1}", "C{left / (right - left) + 1}")
+  // A sheet's place says what its name has to be.
+  row_name = "R{(bottom - lettering_corner.y) / (top - bottom) + 1}"
+  column_name = "C{(left - lettering_corner.x) / (right - left) + 1}"
   expect words[0] == row_name + column_name
 
   // That name is plotted upright, between the two bottom marks.
-  name = placing.apply_to_lines(read_units(guides)[24..])
+  name = placing.apply_to_lines(plotted(guides)[24..])
   between = Rect { left: left + 200, bottom: bottom - 200, right: right - 200, top: bottom + 200 }
   expect looks_like(name, font.draw([row_name + column_name]))
   expect name.all(line => between.has_line(line))
 
   HungSheet {
+    row_name,
+    column_name,
     frame: Rect { left, bottom, right, top },
-    lettering: placing.apply_to_lines(read_units(lettering)),
+    lettering: placing.apply_to_lines(plotted(lettering)),
   }
 }
 
@@ -72,29 +92,46 @@ fn is_on(point: Point, line: Line) -> Bool {
   (x - along * dx).hypot(y - along * dy) < 0.71
 }
 
+// Saves the pattern in job/, and hangs all its sheets.
+fn plot_and_hang(
+  plot: Str,
+  wall_options: Str,
+  lettering_corner: Point,
+  is_fed_sideways: Bool,
+) -> List<HungSheet> {
+  // The overlap is an odd number of units, so a sheet reaches at least 400 beyond its marks.
+  paper = if is_fed_sideways { "210x297mm" } else { "a4" }
+  command = "- {wall_options} --overlap 20.025mm --paper {paper} --mark-pen 2 -o job"
+  expect run_command(command, input: plot).exit_code == 0
+  list = read_file("job/map.txt") else panic("the list was saved")
+  positions = list.split_text("\n\n").last() else panic("it ends with a table")
+  positions.lines()[1..].map(row => hang(row, lettering_corner))
+}
+
+// Two dots make the drawing 40 units square, so a wall of 500 mm enlarges it 500 times.
+fn plot_of(moves: [Move]) -> Text {
+  var plot = "PU40,40;PD;PU0,0;PD;"
+  for move in moves {
+    plot.add(if move.is_down { "PD{move.x},{move.y};" } else { "PU{move.x},{move.y};" })
+  }
+
+  plot
+}
+
 test "the sheets, hung by their marks, show the drawing and nothing else" (
   moves: List<Move>,
   is_fed_sideways: Bool,
 ) with scenarios {
-  // Two dots make the drawing 40 units square, so a wall of 500 mm enlarges it 500 times.
-  var plot = "PU40,40;PD;PU0,0;PD;", at = Point(0, 0)
   var drawn: List<Line> = [Line(20_000, 20_000, 20_000, 20_000), Line(0, 0, 0, 0)]
+  var at = Point(0, 0)
   for move in moves {
-    plot.add(if move.is_down { "PD{move.x},{move.y};" } else { "PU{move.x},{move.y};" })
     to = Point(500 * move.x, 500 * move.y)
     if move.is_down { drawn.push(Line { from: at, to }) }
     at = to
   }
 
   scenarios.run(main.main, autostart: false, () => {
-    // The overlap is an odd number of units, so a sheet reaches at least 400 beyond its marks.
-    paper = if is_fed_sideways { "210x297mm" } else { "a4" }
-    command = "- --width 500mm --overlap 20.025mm --paper {paper} --mark-pen 2 -o job"
-    expect run_command(command, input: plot).exit_code == 0
-    list = read_file("job/map.txt") else panic("the list was saved")
-    sheets =
-      (list.split_text("\n\n").last() else panic("it ends with a table")).lines()[1..].map(hang)
-
+    sheets = plot_and_hang(plot_of(moves), "--width 500mm", Point(0, 0), is_fed_sideways)
     for sheet in sheets {
       expect not sheet.lettering.is_empty()
       for piece in sheet.lettering {
@@ -120,4 +157,94 @@ fn expect_shown(line: Line, sheets: [HungSheet]) {
 fn HungSheet.covers(self, point: Point) -> Bool {
   @frame.left - 400 <= point.x <= @frame.right + 400
     and @frame.bottom - 400 <= point.y <= @frame.top + 400
+}
+
+test "both maps show the hung sheets' lettering, and name each sheet at its place" (
+  moves: List<Move>,
+  is_fed_sideways: Bool,
+) with scenarios {
+  // One wall's map lies along the paper, and the other's is turned.
+  (width, height) = each((800, 500), (500, 800))
+  wall = Rect { left: 0, bottom: 0, right: 40 * width, top: 40 * height }
+  scenarios.run(main.main, autostart: false, () => {
+    options = "--width {width}mm --height {height}mm"
+    corner = Point((wall.right - 20_000) / 2, (wall.top - 20_000) / 2)
+    sheets = plot_and_hang(plot_of(moves), options, corner, is_fed_sideways)
+    expect_on_map(plotted_map(), wall, sheets)
+    expect_on_map(screen_map(), wall, sheets)
+  })
+}
+
+data AssemblyMap { lettering: List<Line>, guides: List<Line> }
+
+fn plotted_map() -> AssemblyMap {
+  plot = read_file("job/map.plt") else panic("the map was saved")
+  (lettering, some(guides)) = plot.cut_text("SP2;") else panic("guides have their own pen")
+  AssemblyMap { lettering: plotted(lettering), guides: plotted(guides) }
+}
+
+fn screen_map() -> AssemblyMap {
+  svg = read_file("job/map.svg") else panic("the map was saved")
+  AssemblyMap { lettering: path_in(svg, "black"), guides: path_in(svg, "steelblue") }
+}
+
+fn path_in(svg: Str, color: Str) -> List<Line> {
+  elements = svg.lines()
+  element = elements.first_where(line => line.contains(color)) else panic("a path has this color")
+  (_, some(rest)) = element.cut_text(` d="`) else panic("a path has data")
+  steps = rest.cut('"').0.replace("M", " ").replace("L", " ")
+  numbers = steps.words().map(number)
+  numbers.chunks(4).map(line => Line(line[0], -line[1], line[2], -line[3]))
+}
+
+fn expect_on_map(map: AssemblyMap, wall: Rect, sheets: [HungSheet]) {
+  // The first guide is the wall's bottom edge, which says how to hold the map and what its scale
+  // is.
+  Line { from: pin, to: end } = map.guides[0]
+  (cos, sin) = ((end.x - pin.x).sign(), (end.y - pin.y).sign())
+  placing = Placing { pin, cos, sin, on_wall: Point(0, 0) }
+  guides = placing.apply_to_lines(map.guides)
+  factor = F64(guides[0].to.x) / F64(wall.right)
+
+  lettering = sheets.flat_map(sheet => sheet.lettering)
+  expect map.lettering.size == lettering.size
+  for index, line in placing.apply_to_lines(map.lettering) {
+    expect stands_for(line.from, lettering[index].from, factor)
+    expect stands_for(line.to, lettering[index].to, factor)
+  }
+
+  for index, corner in corners_of(wall) {
+    expect stands_for(guides[index].from, corner, factor)
+    expect guides[index].to == guides[(index + 1) % 4].from
+  }
+
+  // After the wall's outline, each sheet has two arms at each corner, and then its name.
+  var at = 4
+  for sheet in sheets {
+    arms = guides[at..at + 8]
+    for corner in corners_of(sheet.frame) {
+      expect arms.any(arm => stands_for(arm.to, corner, factor) and arm.from.x != arm.to.x)
+      expect arms.any(arm => stands_for(arm.from, corner, factor) and arm.from.y != arm.to.y)
+    }
+
+    model = font.draw([sheet.row_name, sheet.column_name])
+    name = guides[at + 8..].first_items(model.size)
+    expect looks_like(name, model)
+    expect name.all(line => geometry.bounds(arms).has_line(line))
+    at += 8 + model.size
+  }
+
+  expect at == guides.size
+}
+
+fn corners_of(rect: Rect) -> List<Point> {
+  Rect { left, bottom, right, top } = rect
+  [Point(left, bottom), Point(right, bottom), Point(right, top), Point(left, top)]
+}
+
+// Rounding can put a point out by a unit. The factor comes from a rounded width, which adds up to
+// 1.6 units at the top of the taller wall.
+fn stands_for(on_map: Point, on_wall: Point, factor: F64) -> Bool {
+  (F64(on_map.x) - F64(on_wall.x) * factor).abs() <= 2.6
+    and (F64(on_map.y) - F64(on_wall.y) * factor).abs() <= 2.6
 }

@@ -1,7 +1,7 @@
 // Reads a plot file in HP-GL, and returns the lines that a plotter would draw for it.
 import scan { Scanner }
 import ./geometry { Line, Point }
-import ./pen { Pen }
+import ./pen { Pen, with_line }
 
 // A drawing is read in millionths of a plotter unit, since enlarging it makes fractions matter.
 pub const steps_per_unit = 1_000_000
@@ -45,6 +45,34 @@ pub fn read(text: Str) -> List<Line> {
 }
 
 fn Plotter.follow(edit self, instruction: Instruction) {
+  // Only PD lowers the pen, and PU always lifts it.
+  claim @pen.is_down == match instruction.name {
+    "PD" => true
+    "PU" | "IN" | "PG" => false
+    else => old @pen.is_down
+  }
+
+  // An instruction that's followed with the pen lifted, or put away, leaves no ink.
+  claim if not @pen.is_down or not @pen.is_held { @pen.ink == old @pen.ink }
+  claim if instruction.name is not "PD" | "PA" | "PR" { @pen.ink == old @pen.ink }
+
+  // The pen goes through each of a move's points, and draws all the way if it's down.
+  claim if succeeds and instruction.name is "PU" | "PD" | "PA" | "PR" {
+    ink = if instruction.name == "PD" { (old @pen).ink_once_lowered() } else { old @pen.ink }
+    path = Trace { ink, end: old @pen.at }.through(
+      instruction.numbers,
+      instruction.numbers.size / 2,
+      @is_relative,
+    )
+    @pen.at == path.end and (not @pen.is_down or not @pen.is_held or @pen.ink == path.ink)
+  }
+
+  claim @is_relative == match instruction.name {
+    "PR" => true
+    "PA" | "IN" | "DF" => false
+    else => old @is_relative
+  }
+
   match instruction.name {
     "PU" => @pen.lift()
     "PD" => @pen.lower()
@@ -84,9 +112,42 @@ fn Plotter.set_up(edit self, instruction: Instruction) {
   }
 }
 
+spec data Trace { ink: List<Line>, end: Point }
+
+// What a pen that's down leaves, as it goes through the first `count` x,y pairs in `numbers`.
+spec fn Trace.through(self, numbers: [Int], count: Int, is_relative: Bool) -> Trace {
+  require 2 * count <= numbers.size
+
+  if count <= 0 { return self }
+  before = @through(numbers, count - 1, is_relative)
+  x = numbers[2 * count - 2] + if is_relative { before.end.x } else { 0 }
+  y = numbers[2 * count - 1] + if is_relative { before.end.y } else { 0 }
+
+  // Such a move is refused, and its target might not fit in a Point.
+  if max(x.abs(), y.abs()) > max_steps { return before }
+
+  end = Point { x, y }
+  Trace { ink: with_line(before.ink, Line { from: before.end, to: end }), end }
+}
+
 fn Plotter.move_through(edit self, coordinates: [Int]) {
-  for pair in coordinates.chunks(2) {
+  spec start = Trace { ink: old @pen.ink, end: old @pen.at }
+  claim if succeeds {
+    path = start.through(coordinates, coordinates.size / 2, @is_relative)
+    @pen.at == path.end and (not @pen.is_down or not @pen.is_held or @pen.ink == path.ink)
+  }
+
+  for index, pair in coordinates.chunks(2) {
+    invariant 2 * index <= coordinates.size
+    invariant @pen.at == start.through(coordinates, index, @is_relative).end
+    invariant if @pen.is_down and @pen.is_held {
+      @pen.ink == start.through(coordinates, index, @is_relative).ink
+    }
+
     [x, y] = pair else fail Refusal.unpaired
+    prove 2 * index + 2 <= coordinates.size
+      and x == coordinates[2 * index]
+      and y == coordinates[2 * index + 1]
     target = if @is_relative { Point(@pen.at.x + x, @pen.at.y + y) } else { Point(x, y) }
     if max(target.x.abs(), target.y.abs()) > max_steps { fail Refusal.out_of_range }
     @pen.move_to(target)

@@ -95,3 +95,46 @@ test "any mix of absolute and relative moves draws just those with the pen down"
 
   expect read(text).filter(line => not line.is_dot()) == in_steps(expected)
 }
+
+type Step = lift | lower | absolute | relative | defaults | initialize | take_pen | put_pen_away
+
+// With so few places, the pen often comes back to one.
+type Near = Int where -1 <= it <= 1
+data Order { step: Step, points: List<(Near, Near)> }
+
+test "any mix of instructions draws what a plain plotter does, dots included" (
+  orders: List<Order>,
+) {
+  var text = "", expected = List<Line>()
+  var at = Point(0, 0), is_down = false, has_pen = true, is_relative = false
+  for Order { step, points } in orders {
+    text.add(["PU", "PD", "PA", "PR", "DF", "IN", "SP3", "SP0"][Int(step)])
+    if step == :lower and has_pen and not is_down { expected.push(Line { from: at, to: at }) }
+    match step {
+      :lift | :lower => is_down = step == :lower
+      :absolute | :relative | :defaults => is_relative = step == :relative
+      :take_pen | :put_pen_away => has_pen = step == :take_pen
+      :initialize => (at, is_down, has_pen, is_relative) = (Point(0, 0), false, true, false)
+    }
+
+    if step is not :lift | :lower | :absolute | :relative { continue }
+    for (x, y) in points {
+      text.add("{x},{y} ")
+      to = if is_relative { Point(at.x + x, at.y + y) } else { Point(x, y) }
+      if is_down and has_pen { expected.push(Line { from: at, to }) }
+      at = to
+    }
+  }
+
+  expect visible(read(text)) == visible(in_steps(expected))
+}
+
+// Leaves out each dot that the next line starts on.
+fn visible(lines: [Line]) -> List<Line> {
+  var kept = List<Line>()
+  for index, line in lines {
+    if line.from != line.to or lines.get(index + 1)?.from != line.to { kept.push(line) }
+  }
+
+  kept
+}
