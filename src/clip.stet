@@ -3,39 +3,82 @@
 // This is Liang and Barsky's method in whole numbers. A line is divided into |dx| * |dy| equal
 // ticks, so that it reaches each whole x and each whole y at a whole tick. Deciding what's inside
 // is then exact, and only the two new ends are rounded.
+part proofs/clip
+
 import ./geometry { Line, Point, Rect }
 
-// Whether `value` is within half a unit of the place that's `part / whole` of the way to `end`.
-spec fn is_rounded(value: Int, start: Int, end: Int, part: Int, whole: Int) -> Bool {
-  -whole <= 2 * ((value - start) * whole - (end - start) * part) <= whole
+// An exact place on a line, which is `part / whole` of the way along it.
+pub spec data Place { part: Int, whole: Int } where 0 <= part <= whole, whole >= 1
+
+spec fn Place.is_up_to(self, other: Place) -> Bool { @part * other.whole <= other.part * @whole }
+
+// Whether a coordinate that goes from `start` to `end` is from `low` to `high` here.
+spec fn Place.is_between(self, low: Int, high: Int, start: Int, end: Int) -> Bool {
+  (low - start) * @whole <= (end - start) * @part <= (high - start) * @whole
 }
 
-spec fn lies_at(point: Point, line: Line, part: Int, whole: Int) -> Bool {
-  0 <= part <= whole
-    and whole >= 1
-    and is_rounded(point.x, line.from.x, line.to.x, part, whole)
-    and is_rounded(point.y, line.from.y, line.to.y, part, whole)
+pub spec fn Place.is_inside(self, line: Line, window: Rect) -> Bool {
+  @is_between(window.left, window.right, line.from.x, line.to.x)
+    and @is_between(window.bottom, window.top, line.from.y, line.to.y)
+}
+
+// Such a coordinate, to the nearest unit. A half goes toward `end`.
+spec fn Place.rounded(self, start: Int, end: Int) -> Int {
+  opaque
+
+  claim min(start, end) <= result <= max(start, end)
+  claim if start <= end {
+    -@whole < 2 * ((result - start) * @whole - (end - start) * @part) <= @whole
+  } else {
+    -@whole <= 2 * ((result - start) * @whole - (end - start) * @part) < @whole
+  }
+
+  if start <= end {
+    start + (2 * (end - start) * @part + @whole) / (2 * @whole)
+  } else {
+    start - (2 * (start - end) * @part + @whole) / (2 * @whole)
+  }
+}
+
+pub spec fn Place.point(self, line: Line) -> Point {
+  Point { x: @rounded(line.from.x, line.to.x), y: @rounded(line.from.y, line.to.y) }
 }
 
 // Whether the point is on the line and between its ends, to the nearest unit.
 spec fn lies_on(point: Point, line: Line) -> Bool {
-  any part: Int, whole: Int { lies_at(point, line, part, whole) }
+  any place: Place { point == place.point(line) }
 }
 
 pub spec fn is_part_of(piece: Line, line: Line) -> Bool {
   lies_on(piece.from, line) and lies_on(piece.to, line)
 }
 
-// Whether the place that's `part / whole` of the way to `end` is from `low` to `high`.
-spec fn is_between(low: Int, high: Int, start: Int, end: Int, part: Int, whole: Int) -> Bool {
-  0 <= part <= whole
-    and whole >= 1
-    and (low - start) * whole <= (end - start) * part <= (high - start) * whole
+// Whether the piece is all of the line that's inside the window, to the nearest unit.
+pub spec fn is_cut(piece: Line, line: Line, window: Rect) -> Bool {
+  opaque
+
+  (piece.from == line.from or is_at_edge(piece.from, line.from, window))
+    and (piece.to == line.to or is_at_edge(piece.to, line.to, window))
+    and any first: Place, last: Place {
+      enters_and_leaves(line, window, first, last)
+        and piece.from == first.point(line)
+        and piece.to == last.point(line)
+    }
 }
 
-spec fn is_inside_at(window: Rect, line: Line, part: Int, whole: Int) -> Bool {
-  is_between(window.left, window.right, line.from.x, line.to.x, part, whole)
-    and is_between(window.bottom, window.top, line.from.y, line.to.y, part, whole)
+// Whether the point is on an edge of the window that `beyond` is outside.
+spec fn is_at_edge(point: Point, beyond: Point, window: Rect) -> Bool {
+  (point.x == window.left and beyond.x < point.x)
+    or (point.x == window.right and beyond.x > point.x)
+    or (point.y == window.bottom and beyond.y < point.y)
+    or (point.y == window.top and beyond.y > point.y)
+}
+
+// Whether these are the first and last places of the line that are inside the window.
+spec fn enters_and_leaves(line: Line, window: Rect, first: Place, last: Place) -> Bool {
+  first.is_inside(line, window) and last.is_inside(line, window) and every place: Place {
+    if place.is_inside(line, window) { first.is_up_to(place) and place.is_up_to(last) }
+  }
 }
 
 // How one coordinate changes along a line of `ticks` ticks.
@@ -58,12 +101,13 @@ fn Axis.ticks_within(self, low: Int, high: Int) -> (Int, Int) {
     (result.0 <= tick <= result.1) == @is_within(tick, low, high)
   }
 
-  claim every part: Int, whole: Int {
-    if is_between(low, high, @start, @end, part, whole) {
-      result.0 * whole <= part * @ticks <= result.1 * whole
+  claim every place: Place {
+    if place.is_between(low, high, @start, @end) {
+      result.0 * place.whole <= place.part * @ticks <= result.1 * place.whole
     }
   } by {
-    mul_monotonic((@end - @start) * part, (high - @start) * whole, @ticks_per_unit)
+    mul_monotonic((@end - @start) * place.part, (high - @start) * place.whole, @ticks_per_unit)
+    mul_monotonic((low - @start) * place.whole, (@end - @start) * place.part, @ticks_per_unit)
   }
 
   if @start == @end {
@@ -79,7 +123,7 @@ fn Axis.ticks_within(self, low: Int, high: Int) -> (Int, Int) {
 // The coordinate at a tick, to the nearest unit.
 fn Axis.at(self, tick: Int) -> Int {
   require 0 <= tick <= @ticks
-  claim is_rounded(result, @start, @end, tick, @ticks)
+  claim result == Place { part: tick, whole: @ticks }.rounded(@start, @end)
   claim every low: Int, high: Int {
     if @is_within(tick, low, high) { low <= result <= high }
   }
@@ -92,8 +136,16 @@ fn Axis.at(self, tick: Int) -> Int {
 // Returns none if the line misses the window.
 pub fn clip(line: Line, window: Rect) -> Line? {
   claim if result is some(piece) { window.has_line(piece) and is_part_of(piece, line) }
-  claim every part: Int, whole: Int {
-    if is_inside_at(window, line, part, whole) { result is not none }
+  claim every place: Place {
+    if place.is_inside(line, window) { result is not none }
+  }
+
+  claim if result is some(piece) { is_cut(piece, line, window) }
+  claim every piece: Line {
+    if is_cut(piece, line, window) { result == piece }
+  } by {
+    cut_enters_window(piece, line, window)
+    if result is some(ours) { cut_is_unique(piece, ours, line, window) }
   }
 
   run = max((line.to.x - line.from.x).abs(), 1)
@@ -117,6 +169,22 @@ pub fn clip(line: Line, window: Rect) -> Line? {
     and y.is_within(last, window.bottom, window.top)
 
   // The ticks say how far along the line each end is.
-  prove lies_at(piece.from, line, first, ticks) and lies_at(piece.to, line, last, ticks)
+  spec entry = Place { part: first, whole: ticks }
+  spec exit = Place { part: last, whole: ticks }
+  prove piece.from == entry.point(line) and piece.to == exit.point(line)
+  prove entry.is_inside(line, window) and exit.is_inside(line, window) by {
+    tick_is_between(x, first, window.left, window.right)
+    tick_is_between(x, last, window.left, window.right)
+    tick_is_between(y, first, window.bottom, window.top)
+    tick_is_between(y, last, window.bottom, window.top)
+  }
+
+  prove enters_and_leaves(line, window, entry, exit)
+  proof tick_is_at_limit(x, first, window.left, window.right)
+  proof tick_is_at_limit(y, first, window.bottom, window.top)
+  proof tick_is_at_limit(x, last, window.left, window.right)
+  proof tick_is_at_limit(y, last, window.bottom, window.top)
+  prove piece.from == line.from or is_at_edge(piece.from, line.from, window)
+  prove piece.to == line.to or is_at_edge(piece.to, line.to, window)
   piece
 }
