@@ -44,10 +44,18 @@ pub fn Line.bounds(self) -> Rect {
   }
 }
 
-// The smallest rectangle around the lines.
+// Whether this is the smallest rectangle around the lines.
+pub spec fn Rect.is_bounds_of(self, lines: [Line]) -> Bool {
+  (every line in lines { @has_line(line) })
+    and (any line in lines { line.from.x == @left or line.to.x == @left })
+    and (any line in lines { line.from.x == @right or line.to.x == @right })
+    and (any line in lines { line.from.y == @bottom or line.to.y == @bottom })
+    and (any line in lines { line.from.y == @top or line.to.y == @top })
+}
+
 pub fn bounds(lines: [Line]) -> Rect {
   require not lines.is_empty()
-  claim every line in lines { result.has_line(line) }
+  claim result.is_bounds_of(lines)
 
   var around = lines[0].bounds()
   for line in lines { around = around.union(line.bounds()) }

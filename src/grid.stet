@@ -36,8 +36,20 @@ pub fn Grid.sheet_height(self) -> Int {
   }
 }
 
+// Whether the grid has a sheet at `cell`, which shows `window`.
+pub spec fn Grid.lays(self, cell: Cell, window: Rect) -> Bool {
+  @across().lays(cell.column, window.left, window.right)
+    and @up().lays(cell.row, window.bottom, window.top)
+}
+
+pub spec fn Grid.has(self, cell: Cell) -> Bool {
+  @across().has(cell.column) and @up().has(cell.row)
+}
+
 // The part of the wall that a sheet shows.
 pub fn Grid.window(self, cell: Cell) -> Rect {
+  claim every window: Rect { @lays(cell, window) == (@has(cell) and window == result) }
+
   left = @covered.left + cell.column * (@sheet_width() - @area.overlap)
   bottom = @covered.bottom + cell.row * (@sheet_height() - @area.overlap)
   Rect { left, bottom, right: left + @sheet_width(), top: bottom + @sheet_height() }
@@ -45,39 +57,61 @@ pub fn Grid.window(self, cell: Cell) -> Rect {
 
 // The first and last columns that show some of `part`, which is inside what's covered.
 pub fn Grid.columns_over(self, part: Rect) -> (Int, Int) {
-  run = Run {
-    start: @covered.left,
-    end: @covered.right,
-    size: @sheet_width(),
-    overlap: @area.overlap,
-  }
-
-  run.sheets_over(part.left, part.right)
+  @across().sheets_over(part.left, part.right)
 }
 
-pub fn Grid.rows_over(self, part: Rect) -> (Int, Int) {
-  run = Run {
-    start: @covered.bottom,
-    end: @covered.top,
-    size: @sheet_height(),
-    overlap: @area.overlap,
-  }
+pub fn Grid.rows_over(self, part: Rect) -> (Int, Int) { @up().sheets_over(part.bottom, part.top) }
 
-  run.sheets_over(part.bottom, part.top)
+fn Grid.across(self) -> Run {
+  Run { start: @covered.left, end: @covered.right, size: @sheet_width(), overlap: @area.overlap }
+}
+
+fn Grid.up(self) -> Run {
+  Run { start: @covered.bottom, end: @covered.top, size: @sheet_height(), overlap: @area.overlap }
 }
 
 pub fn Grid.column_count(self) -> Int { @columns_over(@covered).1 + 1 }
 pub fn Grid.row_count(self) -> Int { @rows_over(@covered).1 + 1 }
 
 // A row or a column of sheets, which stops with the first sheet that reaches `end`.
-data Run { start: Int, end: Int, size: Int, overlap: Int }
+data Run { start: Int, end: Int, size: Int, overlap: Int } where 2 <= overlap < size
+
+spec fn Run.start_of(self, index: Int) -> Int { @start + index * (@size - @overlap) }
+
+spec fn Run.has(self, index: Int) -> Bool {
+  index == 0 or (index > 0 and @start_of(index) + @overlap < @end)
+}
+
+spec fn Run.lays(self, index: Int, low: Int, high: Int) -> Bool {
+  @has(index) and low == @start_of(index) and high == low + @size
+}
 
 fn Run.sheets_over(self, low: Int, high: Int) -> (Int, Int) {
+  claim every index: Int {
+    if @start <= high {
+      (result.0 <= index <= result.1)
+        == (@has(index) and @start_of(index) <= high and low <= @start_of(index) + @size)
+    }
+  }
+
   last_begun = (high - @start) / (@size - @overlap)
+  prove every index: Int {
+    if @start <= high { (index <= last_begun) == (@start_of(index) <= high) }
+  }
+
   (@first_to_reach(low), min(last_begun, @first_to_reach(@end)))
 }
 
 fn Run.first_to_reach(self, place: Int) -> Int {
+  claim result >= 0
+  claim every index: Int {
+    (result <= index) == (index >= 0 and place <= @start_of(index) + @size)
+  }
+
+  claim every index: Int {
+    (index <= result) == (index <= 0 or @start_of(index) + @overlap < place)
+  }
+
   max(place - @start - @size, 0).ceil_div(@size - @overlap)
 }
 

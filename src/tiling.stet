@@ -1,5 +1,9 @@
 // Shares a drawing out among sheets, and chooses which way to turn them.
-import ./clip { clip, is_part_of }
+part proofs/tiling
+
+import ./clip {
+  Place, clip, cut_enters_window, cut_reaches, is_cut, is_part_of, point_stays_inside,
+}
 import ./geometry { Line, Rect }
 import ./grid { Cell, Grid, Orientation, PlotArea }
 
@@ -21,6 +25,10 @@ pub fn choose(drawing: [Line], area: PlotArea) -> Choice {
   }
 
   claim shows_only(result.chosen, drawing)
+
+  // Both counts are the true ones.
+  claim result.chosen.is_of(drawing, area) and result.other.is_of(drawing, area)
+  claim result.chosen.grid.orientation != result.other.grid.orientation
 
   landscape = tile(drawing, area, :landscape)
   portrait = tile(drawing, area, :portrait)
@@ -44,17 +52,60 @@ spec fn shows_only(tiling: Tiling, drawing: [Line]) -> Bool {
   }
 }
 
+// Whether the piece is all of the line that the sheet at `cell` covers, and is more than a touch.
+pub spec fn belongs_on(piece: Line, line: Line, grid: Grid, cell: Cell) -> Bool {
+  (piece.from != piece.to or line.from == line.to)
+    and any window: Rect { grid.lays(cell, window) and is_cut(piece, line, window) }
+}
+
+spec fn all_belong_on(pieces: [Line], drawing: [Line], grid: Grid, cell: Cell) -> Bool {
+  pieces.size > 0 and every piece in pieces {
+    any line in drawing { belongs_on(piece, line, grid, cell) }
+  }
+}
+
+spec fn Tiling.has_all_of(self, line: Line) -> Bool {
+  every cell: Cell, piece: Line {
+    if belongs_on(piece, line, @grid, cell) {
+      any sheet in @sheets { sheet.cell == cell and sheet.lines.has(piece) }
+    }
+  }
+}
+
+// Whether there's one sheet for each cell that isn't blank, with just the pieces that belong on it.
+pub spec fn Tiling.is_of(self, drawing: [Line], area: PlotArea) -> Bool {
+  @grid.area == area
+    and @grid.covered.is_bounds_of(drawing)
+    and @sheets.all_distinct(sheet => sheet.cell)
+    and (every sheet in @sheets { all_belong_on(sheet.lines, drawing, @grid, sheet.cell) })
+    and (every line in drawing { @has_all_of(line) })
+}
+
 pub fn tile(drawing: [Line], area: PlotArea, orientation: Orientation) -> Tiling {
   require not drawing.is_empty()
   claim result.grid.area == area and result.grid.orientation == orientation
   claim shows_only(result, drawing)
+  claim result.is_of(drawing, area)
 
   grid = Grid { covered: geometry.bounds(drawing), area, orientation }
   var by_cell = Map<Cell, List<Line>>()
-  for line in drawing {
+  for done, line in drawing {
+    invariant every cell, pieces in by_cell { all_belong_on(pieces, drawing, grid, cell) }
+    invariant every earlier in drawing[..done] {
+      every cell: Cell { is_shared_out(earlier, grid, cell, by_cell) }
+    }
+
     invariant every cell, pieces in by_cell { are_cut_from(pieces, drawing, grid.window(cell)) }
 
-    for cell in cells_along(line, grid) {
+    cells = cells_along(line, grid)
+    for tried, cell in cells {
+      invariant every each, pieces in by_cell { all_belong_on(pieces, drawing, grid, each) }
+      invariant every earlier in drawing[..done] {
+        every each: Cell { is_shared_out(earlier, grid, each, by_cell) }
+      }
+
+      invariant every each in cells[..tried] { is_shared_out(line, grid, each, by_cell) }
+
       piece = clip(line, grid.window(cell)) else continue
 
       // A line that only touches a sheet leaves it blank.
@@ -71,13 +122,41 @@ pub fn tile(drawing: [Line], area: PlotArea, orientation: Orientation) -> Tiling
 // The sheets that a line may cross. It's followed a column at a time, so a long diagonal costs its
 // length and not the area around it.
 fn cells_along(line: Line, grid: Grid) -> List<Cell> {
+  proved require grid.covered.has_line(line)
+  claim every cell in result { grid.has(cell) }
+  claim every cell: Cell, piece: Line {
+    if belongs_on(piece, line, grid, cell) { result.has(cell) }
+  }
+
   var cells = List<Cell>()
+  proof cut_windows_meet_line(line)
   (first_column, last_column) = grid.columns_over(line.bounds())
-  for column in first_column..=last_column {
+  for column in first_column..last_column + 1 {
+    invariant every cell in cells { grid.has(cell) }
+    invariant every cell: Cell, piece: Line {
+      if belongs_on(piece, line, grid, cell) and cell.column < column { cells.has(cell) }
+    }
+
     strip = Rect { ..grid.window(Cell { row: 0, column }), top: grid.covered.top }
     in_strip = clip(line, strip) else panic("a line enters every column that it spans")
+    proof cut_windows_meet_strip(line, strip, in_strip)
     (first_row, last_row) = grid.rows_over(in_strip.bounds())
-    for row in first_row..=last_row { cells.push(Cell { row, column }) }
+    prove every cell: Cell, piece: Line {
+      if belongs_on(piece, line, grid, cell) and cell.column == column {
+        first_row <= cell.row <= last_row
+      }
+    }
+
+    spec earlier = cells
+    for row in first_row..last_row + 1 {
+      invariant every cell in cells { grid.has(cell) }
+      invariant every cell in earlier { cells.has(cell) }
+      invariant every cell: Cell {
+        if cell.column == column and first_row <= cell.row < row { cells.has(cell) }
+      }
+
+      cells.push(Cell { row, column })
+    }
   }
 
   cells

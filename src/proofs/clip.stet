@@ -28,7 +28,7 @@ proof fn rounding_keeps_order(early: Place, late: Place, start: Int, end: Int) {
   claim if start >= end { early.rounded(start, end) >= late.rounded(start, end) }
 }
 
-proof fn cut_enters_window(piece: Line, line: Line, window: Rect) {
+pub proof fn cut_enters_window(piece: Line, line: Line, window: Rect) {
   require is_cut(piece, line, window)
   claim any place: Place { place.is_inside(line, window) }
 }
@@ -44,5 +44,27 @@ proof fn cut_is_unique(one: Line, other: Line, line: Line, window: Rect) {
     rounding_keeps_order(b, a, line.from.x, line.to.x)
     rounding_keeps_order(a, b, line.from.y, line.to.y)
     rounding_keeps_order(b, a, line.from.y, line.to.y)
+  }
+}
+
+// Rounding can't pass a whole edge.
+pub proof fn point_stays_inside(place: Place, line: Line, window: Rect) {
+  require place.is_inside(line, window)
+  claim window.has(place.point(line))
+}
+
+pub proof fn cut_reaches(piece: Line, line: Line, window: Rect, place: Place) {
+  require is_cut(piece, line, window), place.is_inside(line, window)
+  claim piece.bounds().has(place.point(line))
+
+  prove every first: Place, last: Place {
+    if first.is_up_to(place) and place.is_up_to(last) {
+      Line { from: first.point(line), to: last.point(line) }.bounds().has(place.point(line))
+    }
+  } by {
+    rounding_keeps_order(first, place, line.from.x, line.to.x)
+    rounding_keeps_order(first, place, line.from.y, line.to.y)
+    rounding_keeps_order(place, last, line.from.x, line.to.x)
+    rounding_keeps_order(place, last, line.from.y, line.to.y)
   }
 }
