@@ -5,7 +5,8 @@
 // is then exact, and only the two new ends are rounded.
 part proofs/clip
 
-import ./geometry { Line, Point, Rect }
+import ./geometry { Line, Point, Rect, is_well_inside }
+import ./measure { max_units }
 
 // An exact place on a line, which is `part / whole` of the way along it.
 pub spec data Place { part: Int, whole: Int } where 0 <= part <= whole, whole >= 1

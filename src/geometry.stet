@@ -26,6 +26,20 @@ pub fn Rect.has(self, point: Point) -> Bool {
 
 pub fn Rect.has_line(self, line: Line) -> Bool { @has(line.from) and @has(line.to) }
 
+// Whether all its coordinates are from 0 to `limit`.
+pub spec fn Rect.is_up_to(self, limit: Int) -> Bool {
+  0 <= @left <= @right <= limit and 0 <= @bottom <= @top <= limit
+}
+
+// Whether a point of `whole` is in the window, and off each edge that has more of `whole` beyond
+// it.
+pub spec fn is_well_inside(point: Point, window: Rect, whole: Rect) -> Bool {
+  (window.left < point.x or window.left <= whole.left)
+    and (point.x < window.right or whole.right <= window.right)
+    and (window.bottom < point.y or window.bottom <= whole.bottom)
+    and (point.y < window.top or whole.top <= window.top)
+}
+
 pub fn Rect.union(self, other: Rect) -> Rect {
   Rect {
     left: min(@left, other.left),

@@ -1,9 +1,12 @@
 // Where the overlapping sheets lie on the wall. All lengths are in plotter units.
-import ./geometry { Point, Rect }
+part proofs/grid
+
+import ./geometry { Point, Rect, is_well_inside }
+import ./measure { Units, max_units }
 
 // The part of the paper that the pen may use, along the plotter's own x and y, and how much of it
 // neighbors share. A third of each side is left unshared, so only neighbors ever overlap.
-pub data PlotArea { width: Int, height: Int, overlap: Int }
+pub data PlotArea { width: Units, height: Units, overlap: Int }
   where overlap >= 2, 3 * overlap <= width, 3 * overlap <= height
 
 // How a sheet hangs on the wall. It always goes into the plotter the same way.

@@ -3,7 +3,9 @@
 pub const units_per_mm = 40
 
 // The range of a coordinate in HP-GL/2, which is nearly 27 km.
-pub type Units = Int where 0 <= it <= 1 << 30
+pub const max_units = 1 << 30
+
+pub type Units = Int where 0 <= it <= max_units
 
 type Amount = Decimal(6)
 

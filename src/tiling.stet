@@ -1,11 +1,10 @@
 // Shares a drawing out among sheets, and chooses which way to turn them.
 part proofs/tiling
 
-import ./clip {
-  Place, clip, cut_enters_window, cut_reaches, is_cut, is_part_of, point_stays_inside,
-}
-import ./geometry { Line, Rect }
-import ./grid { Cell, Grid, Orientation, PlotArea }
+import ./clip as clipping { Place, clip, is_cut, is_part_of }
+import ./geometry { Line, Rect, is_well_inside }
+import ./grid { Cell, Grid, Orientation, PlotArea, some_sheet_is_around }
+import ./measure { max_units }
 
 // The lettering that one sheet shows, in wall coordinates.
 pub data Sheet { cell: Cell, lines: List<Line> }
@@ -25,6 +24,15 @@ pub fn choose(drawing: [Line], area: PlotArea) -> Choice {
   }
 
   claim shows_only(result.chosen, drawing)
+
+  // No lettering is lost between sheets, or with a sheet that it only touches.
+  claim if result.chosen.grid.covered.is_up_to(max_units) {
+    every line in drawing {
+      every place: Place { result.chosen.shows(line, place) }
+    }
+  } by {
+    nothing_is_lost(result.chosen, drawing, area)
+  }
 
   // Both counts are the true ones.
   claim result.chosen.is_of(drawing, area) and result.other.is_of(drawing, area)
@@ -68,6 +76,15 @@ spec fn Tiling.has_all_of(self, line: Line) -> Bool {
   every cell: Cell, piece: Line {
     if belongs_on(piece, line, @grid, cell) {
       any sheet in @sheets { sheet.cell == cell and sheet.lines.has(piece) }
+    }
+  }
+}
+
+// Whether some sheet covers this place, and has the piece of the line that goes through it.
+pub spec fn Tiling.shows(self, line: Line, place: Place) -> Bool {
+  any window: Rect {
+    place.is_inside(line, window) and any sheet in @sheets {
+      @grid.lays(sheet.cell, window) and any piece in sheet.lines { is_cut(piece, line, window) }
     }
   }
 }

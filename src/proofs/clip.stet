@@ -68,3 +68,48 @@ pub proof fn cut_reaches(piece: Line, line: Line, window: Rect, place: Place) {
     rounding_keeps_order(place, last, line.from.y, line.to.y)
   }
 }
+
+// A place is inside a window if it's rounded to a point that's off each edge that the line crosses.
+// The line then does more than touch the window.
+pub proof fn enters_properly(place: Place, line: Line, window: Rect) {
+  require is_well_inside(place.point(line), window, line.bounds())
+  claim place.is_inside(line, window)
+  claim every piece: Line {
+    if is_cut(piece, line, window) and piece.from == piece.to { line.from == line.to }
+  } by {
+    cut_reaches(piece, line, window, place)
+  }
+
+  is_between_if_rounded_inside(place, window.left, window.right, line.from.x, line.to.x)
+  is_between_if_rounded_inside(place, window.bottom, window.top, line.from.y, line.to.y)
+}
+
+proof fn is_between_if_rounded_inside(place: Place, low: Int, high: Int, start: Int, end: Int) {
+  require low < place.rounded(start, end) or low <= min(start, end)
+  require place.rounded(start, end) < high or max(start, end) <= high
+  claim place.is_between(low, high, start, end)
+}
+
+// `clip` can't overflow on the largest wall, even if the largest sheet overhangs it.
+pub proof fn cut_exists(place: Place, line: Line, window: Rect) {
+  require line.bounds().is_up_to(max_units), window.is_up_to(2 * max_units)
+  require place.is_inside(line, window)
+  claim any piece: Line { is_cut(piece, line, window) }
+
+  run = max((line.to.x - line.from.x).abs(), 1)
+  rise = max((line.to.y - line.from.y).abs(), 1)
+  prove 1 <= run * rise <= max_units * max_units
+  x = Axis { start: line.from.x, end: line.to.x, ticks: run * rise, ticks_per_unit: rise }
+  y = Axis { start: line.from.y, end: line.to.y, ticks: run * rise, ticks_per_unit: run }
+  axis_returns(x, window.left, window.right)
+  axis_returns(y, window.bottom, window.top)
+  prove clip(line, window) returns _
+  prove clip(line, window) is some(piece) and is_cut(piece, line, window)
+}
+
+proof fn axis_returns(axis: Axis, low: Int, high: Int) {
+  require 0 <= axis.start <= max_units, 0 <= axis.end <= max_units, axis.ticks_per_unit <= max_units
+  require 0 <= low <= high <= 2 * max_units, axis.ticks <= max_units * max_units
+  claim axis.ticks_within(low, high) returns _
+  claim every tick in 0..=axis.ticks { axis.at(tick) returns _ }
+}

@@ -15,11 +15,11 @@ proof fn cut_windows_meet_line(line: Line) {
       window.left <= line.bounds().right and line.bounds().left <= window.right
     }
   } by {
-    cut_enters_window(piece, line, window)
+    clipping.cut_enters_window(piece, line, window)
     prove every place: Place {
       if place.is_inside(line, window) { window.has(place.point(line)) }
     } by {
-      point_stays_inside(place, line, window)
+      clipping.point_stays_inside(place, line, window)
     }
   }
 }
@@ -33,15 +33,47 @@ proof fn cut_windows_meet_strip(line: Line, strip: Rect, in_strip: Line) {
       window.bottom <= in_strip.bounds().top and in_strip.bounds().bottom <= window.top
     }
   } by {
-    cut_enters_window(piece, line, window)
+    clipping.cut_enters_window(piece, line, window)
     prove every place: Place {
       if place.is_inside(line, window) {
         window.bottom <= in_strip.bounds().top and in_strip.bounds().bottom <= window.top
       }
     } by {
-      point_stays_inside(place, line, window)
+      clipping.point_stays_inside(place, line, window)
       prove place.is_inside(line, strip)
-      cut_reaches(in_strip, line, strip, place)
+      clipping.cut_reaches(in_strip, line, strip, place)
+    }
+  }
+}
+
+proof fn nothing_is_lost(tiling: Tiling, drawing: [Line], area: PlotArea) {
+  require tiling.is_of(drawing, area), tiling.grid.covered.is_up_to(max_units)
+  claim every line in drawing {
+    every place: Place { tiling.shows(line, place) }
+  } by {
+    place_is_shown(tiling, line, place)
+  }
+}
+
+proof fn place_is_shown(tiling: Tiling, line: Line, place: Place) {
+  spec covered = tiling.grid.covered
+
+  require covered.is_up_to(max_units), covered.has_line(line), tiling.has_all_of(line)
+
+  claim tiling.shows(line, place)
+
+  some_sheet_is_around(tiling.grid, place.point(line))
+  prove every cell: Cell, window: Rect {
+    if tiling.grid.lays(cell, window)
+        and window.is_up_to(2 * max_units)
+        and is_well_inside(place.point(line), window, covered) {
+      tiling.shows(line, place)
+    }
+  } by {
+    clipping.enters_properly(place, line, window)
+    clipping.cut_exists(place, line, window)
+    prove every piece: Line {
+      if is_cut(piece, line, window) { belongs_on(piece, line, tiling.grid, cell) }
     }
   }
 }
