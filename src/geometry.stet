@@ -26,6 +26,8 @@ pub fn Rect.has(self, point: Point) -> Bool {
 
 pub fn Rect.has_line(self, line: Line) -> Bool { @has(line.from) and @has(line.to) }
 
+pub spec fn Rect.is_point(self) -> Bool { @left == @right and @bottom == @top }
+
 // Whether all its coordinates are from 0 to `limit`.
 pub spec fn Rect.is_up_to(self, limit: Int) -> Bool {
   0 <= @left <= @right <= limit and 0 <= @bottom <= @top <= limit
