@@ -2,8 +2,8 @@
 import ./geometry { Line, Rect }
 import ./grid { PlotArea }
 import ./measure { Length, Paper, Units, in_mm, units_per_mm }
-import ./scale
-import ./tiling { Choice }
+import ./scale { is_fitted }
+import ./tiling { Choice, shows_all, shows_only }
 
 const smallest_overlap = 5 * units_per_mm
 
@@ -25,6 +25,7 @@ pub data Job { wall: Rect, choice: Choice }
 pub fn plot_area(paper: Paper, margin: Length, overlap: Length) -> PlotArea {
   claim if succeeds { result.width + 2 * margin.units == paper.width.units }
   claim if succeeds { result.height + 2 * margin.units == paper.height.units }
+  claim if succeeds { result.overlap == overlap.units }
 
   width = paper.width.units - 2 * margin.units
   height = paper.height.units - 2 * margin.units
@@ -34,10 +35,43 @@ pub fn plot_area(paper: Paper, margin: Length, overlap: Length) -> PlotArea {
   PlotArea { width, height, overlap: overlap.units }
 }
 
+// Whether the job's sheets show the drawing at the size of the wall, on the fewer sheets.
+pub spec fn Job.is_of(self, drawing: [Line], area: PlotArea) -> Bool {
+  Choice { chosen, other } = @choice
+  any enlarged: List<Line> {
+    is_fitted(enlarged, drawing, @wall)
+      and shows_only(chosen, enlarged)
+      and shows_all(chosen, enlarged)
+      and chosen.is_of(enlarged, area)
+      and other.is_of(enlarged, area)
+      and chosen.grid.orientation != other.grid.orientation
+      and chosen.sheets.size <= other.sheets.size
+  }
+}
+
 pub fn plan(drawing: [Line], width: Length?, height: Length?, area: PlotArea) -> Job {
+  claim if succeeds {
+    result.is_of(drawing, area) and is_wall(result.wall, width, height)
+  }
+
+  // A drawing with a line in it is never refused for a wall that has both its sides.
+  claim if (width?.units else 0) > 0
+      and (height?.units else 0) > 0
+      and (any line in drawing { line.from != line.to }) {
+    succeeds
+  }
+
   if drawing.is_empty() { fail Problem.blank }
   wall = wall_for(geometry.bounds(drawing), width?.units, height?.units)
   Job { wall, choice: tiling.choose(scale.fit(drawing, wall), area) }
+}
+
+// Whether the wall has the sides that were given.
+pub spec fn is_wall(wall: Rect, width: Length?, height: Length?) -> Bool {
+  wall.left == 0
+    and wall.bottom == 0
+    and (width is none or width?.units == wall.right)
+    and (height is none or height?.units == wall.top)
 }
 
 // A side that isn't given follows from the drawing's shape.

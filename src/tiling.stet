@@ -26,11 +26,7 @@ pub fn choose(drawing: [Line], area: PlotArea) -> Choice {
   claim shows_only(result.chosen, drawing)
 
   // No lettering is lost between sheets, or with a sheet that it only touches.
-  claim if result.chosen.grid.covered.is_up_to(max_units) {
-    every line in drawing {
-      every place: Place { result.chosen.shows(line, place) }
-    }
-  } by {
+  claim if result.chosen.grid.covered.is_up_to(max_units) { shows_all(result.chosen, drawing) } by {
     nothing_is_lost(result.chosen, drawing, area)
   }
 
@@ -54,14 +50,14 @@ spec fn are_cut_from(pieces: [Line], drawing: [Line], window: Rect) -> Bool {
   }
 }
 
-spec fn shows_only(tiling: Tiling, drawing: [Line]) -> Bool {
+pub spec fn shows_only(tiling: Tiling, drawing: [Line]) -> Bool {
   every sheet in tiling.sheets {
     are_cut_from(sheet.lines, drawing, tiling.grid.window(sheet.cell))
   }
 }
 
 // Whether the piece is all of the line that the sheet at `cell` covers, and is more than a touch.
-pub spec fn belongs_on(piece: Line, line: Line, grid: Grid, cell: Cell) -> Bool {
+spec fn belongs_on(piece: Line, line: Line, grid: Grid, cell: Cell) -> Bool {
   (piece.from != piece.to or line.from == line.to)
     and any window: Rect { grid.lays(cell, window) and is_cut(piece, line, window) }
 }
@@ -81,11 +77,17 @@ spec fn Tiling.has_all_of(self, line: Line) -> Bool {
 }
 
 // Whether some sheet covers this place, and has the piece of the line that goes through it.
-pub spec fn Tiling.shows(self, line: Line, place: Place) -> Bool {
+spec fn Tiling.shows(self, line: Line, place: Place) -> Bool {
   any window: Rect {
     place.is_inside(line, window) and any sheet in @sheets {
       @grid.lays(sheet.cell, window) and any piece in sheet.lines { is_cut(piece, line, window) }
     }
+  }
+}
+
+pub spec fn shows_all(tiling: Tiling, drawing: [Line]) -> Bool {
+  every line in drawing {
+    every place: Place { tiling.shows(line, place) }
   }
 }
 
