@@ -136,7 +136,7 @@ pub fn Grid.on_plotter(self, cell: Cell, point: Point) -> Point {
 }
 
 // Whether a plotted point is at `on_wall` once its sheet is hung.
-spec fn Grid.hangs_at(self, cell: Cell, plotted: Point, on_wall: Point) -> Bool {
+pub spec fn Grid.hangs_at(self, cell: Cell, plotted: Point, on_wall: Point) -> Bool {
   (x, y) = if @is_turned() { (plotted.y, @area.width - plotted.x) } else { (plotted.x, plotted.y) }
   on_wall.x == @window(cell).left + x and on_wall.y == @window(cell).bottom + y
 }

@@ -28,13 +28,50 @@ pub fn frame(grid: Grid, cell: Cell) -> Rect {
 
 pub fn radius(grid: Grid) -> Int { min(grid.area.overlap / 2, largest_radius) }
 
+// Whether the lines have a cross whose arms meet at `at`, and each go `reach` from there.
+spec fn has_cross(drawn: [Line], at: Point, reach: Int) -> Bool {
+  reach >= 1
+    and (any line in drawn { is_through(line, at, reach, 0) })
+    and (any line in drawn { is_through(line, at, 0, reach) })
+}
+
+spec fn is_through(line: Line, at: Point, across: Int, up: Int) -> Bool {
+  line.from.x == at.x - across
+    and line.from.y == at.y - up
+    and line.to.x == at.x + across
+    and line.to.y == at.y + up
+}
+
+spec fn is_near(point: Point, at: Point, reach: Int) -> Bool {
+  at.x - reach <= point.x <= at.x + reach and at.y - reach <= point.y <= at.y + reach
+}
+
+// Whether the lines have a cross at each of the sheet's four centers, and nothing away from those.
+pub spec fn are_marks_of(drawn: [Line], grid: Grid, cell: Cell) -> Bool {
+  (every corner: Corner { has_cross(drawn, center(grid, cell, corner), radius(grid)) })
+    and every line in drawn {
+      any corner: Corner {
+        is_near(line.from, center(grid, cell, corner), radius(grid))
+          and is_near(line.to, center(grid, cell, corner), radius(grid))
+      }
+    }
+}
+
 // A sheet's four marks, in wall coordinates.
 pub fn lines(grid: Grid, cell: Cell) -> List<Line> {
+  claim are_marks_of(result, grid, cell)
+
   Corner.all.flat_map(corner => shape(center(grid, cell, corner), radius(grid)))
 }
 
 // A cross in a diamond, which can't be taken for lettering.
 fn shape(at: Point, reach: Int) -> List<Line> {
+  claim if reach >= 1 {
+    has_cross(result, at, reach) and every line in result {
+      is_near(line.from, at, reach) and is_near(line.to, at, reach)
+    }
+  }
+
   (left, right, bottom, top) = (at.x - reach, at.x + reach, at.y - reach, at.y + reach)
   [
     Line(at.x, bottom, at.x, top),

@@ -24,3 +24,15 @@ test "where two sheets overlap, they show the very same marks" (overlap: Overlap
     expect ours.size == 6 * shared_marks
   }
 }
+
+test "a mark is a cross in a diamond, 10 mm across or as wide as the overlap" {
+  (overlap, low, middle, high) = each((800, 200, 400, 600), (300, 0, 150, 300))
+  expect lines(grid_with(overlap), Cell { row: 0, column: 0 })[..6] == [
+    Line(middle, low, middle, high),
+    Line(low, middle, high, middle),
+    Line(high, middle, middle, high),
+    Line(middle, high, low, middle),
+    Line(low, middle, middle, low),
+    Line(middle, low, high, middle),
+  ]
+}
