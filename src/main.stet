@@ -38,6 +38,13 @@ Options is cli.Cli {
 // The ways that a run can fail. Each one holds the message for the user.
 type Failure = bad_plot(Text) | bad_request(Text) | not_saved(Text)
 
+// All that's written is one new folder, which the library saves whole or not at all.
+claim never uses files except [files.read, file_trees.save_tree_with, add_file]
+
+claim before file_trees.save_tree_with(_, settings, _) {
+  not settings.replace_target and not file_trees.save_tree_with called
+}
+
 fn main() -> u8 {
   options = cli.read<Options>("signtile") catch e { return cli.report(e) }
   run(options) catch failure {
@@ -56,6 +63,20 @@ fn report(exit_code: u8, message: Str) -> u8 {
 }
 
 fn run(options: Options) {
+  // The job that's saved is of the drawing that was read, on the wall and paper that were asked
+  // for.
+  claim before save(_, saved, mark_pen) {
+    area = saved.choice.chosen.grid.area
+    (last plot_reader.read returned drawing and saved.is_of(drawing, area))
+      and job.is_wall(saved.wall, options.width, options.height)
+      and area.width + 2 * options.margin.units == options.paper.width.units
+      and area.height + 2 * options.margin.units == options.paper.height.units
+      and area.overlap == options.overlap.units
+      and mark_pen == options.mark_pen
+  }
+
+  claim if succeeds { save returned _ }
+
   planned = plan(options) catch job.Problem(problem) {
     if problem is :blank | :lone_dot { fail Failure.bad_plot(problem.message) }
     fail Failure.bad_request(problem.message)
@@ -83,6 +104,21 @@ fn read_drawing(plot: cli.FileOrDash) -> List<Line> {
 
 // The folder appears whole or not at all, so sheets of two different jobs are never mixed.
 fn save(folder: Path, planned: Job, mark_pen: PenNumber) {
+  // Each sheet's plot is added under its own name, and nothing else is but the maps.
+  spec chosen = planned.choice.chosen
+  claim before add_file(_, name, contents) {
+    name is "map.plt" | "map.svg" | "map.txt" or any sheet in chosen.sheets {
+      name == "{sheet.cell.name()}.plt"
+        and sheet_plot.shows_sheet(contents, chosen.grid, sheet, mark_pen)
+    }
+  }
+
+  claim if succeeds {
+    every sheet in chosen.sheets { add_file(name: "{sheet.cell.name()}.plt") returned _ }
+  }
+
+  claim if succeeds { file_trees.save_tree_with returned _ }
+
   tiling = planned.choice.chosen
   settings = system.TreeOptions {
     max_total_bytes: Size.largest(),
