@@ -1,7 +1,7 @@
 // Where the overlapping sheets lie on the wall. All lengths are in plotter units.
 part proofs/grid
 
-import ./geometry { Point, Rect, is_well_inside }
+import ./geometry { Line, Point, Rect, is_well_inside }
 import ./measure { Units, max_units }
 
 // The part of the paper that the pen may use, along the plotter's own x and y, and how much of it
@@ -49,9 +49,20 @@ pub spec fn Grid.has(self, cell: Cell) -> Bool {
   @across().has(cell.column) and @up().has(cell.row)
 }
 
+// Whether the point is in the cell's window.
+pub spec fn Grid.covers(self, cell: Cell, point: Point) -> Bool {
+  0 <= point.x - @across().start_of(cell.column) <= @sheet_width()
+    and 0 <= point.y - @up().start_of(cell.row) <= @sheet_height()
+}
+
+pub spec fn Grid.covers_all(self, cell: Cell, lines: [Line]) -> Bool {
+  every line in lines { @covers(cell, line.from) and @covers(cell, line.to) }
+}
+
 // The part of the wall that a sheet shows.
 pub fn Grid.window(self, cell: Cell) -> Rect {
   claim every window: Rect { @lays(cell, window) == (@has(cell) and window == result) }
+  claim every point: Point { result.has(point) == @covers(cell, point) }
 
   left = @covered.left + cell.column * (@sheet_width() - @area.overlap)
   bottom = @covered.bottom + cell.row * (@sheet_height() - @area.overlap)
@@ -124,6 +135,7 @@ pub fn Grid.is_turned(self) -> Bool { @sheet_width() != @area.width }
 // Where the plotter's pen has to go, to draw a point of the wall on this sheet.
 pub fn Grid.on_plotter(self, cell: Cell, point: Point) -> Point {
   require @window(cell).has(point)
+  proved require @covers(cell, point)
   claim 0 <= result.x <= @area.width and 0 <= result.y <= @area.height
   claim @hangs_at(cell, result, point)
 

@@ -104,8 +104,10 @@ fn read_drawing(plot: cli.FileOrDash) -> List<Line> {
 
 // The folder appears whole or not at all, so sheets of two different jobs are never mixed.
 fn save(folder: Path, planned: Job, mark_pen: PenNumber) {
-  // Each sheet's plot is added under its own name, and nothing else is but the maps.
   spec chosen = planned.choice.chosen
+  proved require every sheet in chosen.sheets { chosen.grid.covers_all(sheet.cell, sheet.lines) }
+
+  // Each sheet's plot is added under its own name, and nothing else is but the maps.
   claim before add_file(_, name, contents) {
     name is "map.plt" | "map.svg" | "map.txt" or any sheet in chosen.sheets {
       name == "{sheet.cell.name()}.plt"

@@ -60,6 +60,7 @@ pub spec fn are_marks_of(drawn: [Line], grid: Grid, cell: Cell) -> Bool {
 // A sheet's four marks, in wall coordinates.
 pub fn lines(grid: Grid, cell: Cell) -> List<Line> {
   claim are_marks_of(result, grid, cell)
+  claim grid.covers_all(cell, result)
 
   Corner.all.flat_map(corner => shape(center(grid, cell, corner), radius(grid)))
 }

@@ -52,6 +52,7 @@ spec fn hang_as(plotted: [Line], on_wall: [Line], grid: Grid, cell: Cell) -> Boo
 }
 
 pub fn write(grid: Grid, sheet: Sheet, mark_pen: PenNumber) -> Text {
+  proved require grid.covers_all(sheet.cell, sheet.lines)
   claim shows_sheet(result, grid, sheet, mark_pen)
 
   guides = marks.lines(grid, sheet.cell) + name_lines(grid, sheet.cell)
@@ -66,6 +67,7 @@ pub fn write_page(
   guides: [Line],
   mark_pen: PenNumber,
 ) -> Text {
+  proved require grid.covers_all(cell, lettering), grid.covers_all(cell, guides)
   claim shows(result, grid, cell, lettering, guides, mark_pen)
 
   plot_writer.write([
@@ -75,6 +77,7 @@ pub fn write_page(
 }
 
 fn on_plotter(grid: Grid, cell: Cell, lines: [Line]) -> List<Line> {
+  proved require grid.covers_all(cell, lines)
   claim hang_as(result, lines, grid, cell)
 
   lines.map(line => Line {
@@ -85,7 +88,7 @@ fn on_plotter(grid: Grid, cell: Cell, lines: [Line]) -> List<Line> {
 
 // The name goes between the two bottom marks, so it also shows which way up the sheet hangs.
 fn name_lines(grid: Grid, cell: Cell) -> List<Line> {
-  claim is_name_of(result, cell)
+  claim is_name_of(result, cell) and grid.covers_all(cell, result)
 
   left = marks.center(grid, cell, :bottom_left)
   right = marks.center(grid, cell, :bottom_right)

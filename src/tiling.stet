@@ -43,17 +43,16 @@ pub fn choose(drawing: [Line], area: PlotArea) -> Choice {
   }
 }
 
-// Whether there are some pieces, and each is a part of a drawn line that's inside the window.
-spec fn are_cut_from(pieces: [Line], drawing: [Line], window: Rect) -> Bool {
-  pieces.size > 0 and every piece in pieces {
-    window.has_line(piece) and any line in drawing { is_part_of(piece, line) }
+// Whether there are some pieces, and each is a part of a drawn line that's inside the cell's
+// window.
+spec fn are_cut_from(pieces: [Line], drawing: [Line], grid: Grid, cell: Cell) -> Bool {
+  pieces.size > 0 and grid.covers_all(cell, pieces) and every piece in pieces {
+    any line in drawing { is_part_of(piece, line) }
   }
 }
 
 pub spec fn shows_only(tiling: Tiling, drawing: [Line]) -> Bool {
-  every sheet in tiling.sheets {
-    are_cut_from(sheet.lines, drawing, tiling.grid.window(sheet.cell))
-  }
+  every sheet in tiling.sheets { are_cut_from(sheet.lines, drawing, tiling.grid, sheet.cell) }
 }
 
 // Whether the piece is all of the line that the sheet at `cell` covers, and is more than a touch.
@@ -114,7 +113,7 @@ pub fn tile(drawing: [Line], area: PlotArea, orientation: Orientation) -> Tiling
       every cell: Cell { is_shared_out(earlier, grid, cell, by_cell) }
     }
 
-    invariant every cell, pieces in by_cell { are_cut_from(pieces, drawing, grid.window(cell)) }
+    invariant every cell, pieces in by_cell { are_cut_from(pieces, drawing, grid, cell) }
 
     cells = cells_along(line, grid)
     for tried, cell in cells {
