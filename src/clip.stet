@@ -141,11 +141,11 @@ pub fn clip(line: Line, window: Rect) -> Line? {
     if place.is_inside(line, window) { result is not none }
   }
 
+  // The piece is never cut short, and no other would do.
   claim if result is some(piece) { is_cut(piece, line, window) }
   claim every piece: Line {
     if is_cut(piece, line, window) { result == piece }
   } by {
-    cut_enters_window(piece, line, window)
     if result is some(ours) { cut_is_unique(piece, ours, line, window) }
   }
 
@@ -173,19 +173,14 @@ pub fn clip(line: Line, window: Rect) -> Line? {
   spec entry = Place { part: first, whole: ticks }
   spec exit = Place { part: last, whole: ticks }
   prove piece.from == entry.point(line) and piece.to == exit.point(line)
-  prove entry.is_inside(line, window) and exit.is_inside(line, window) by {
-    tick_is_between(x, first, window.left, window.right)
-    tick_is_between(x, last, window.left, window.right)
-    tick_is_between(y, first, window.bottom, window.top)
-    tick_is_between(y, last, window.bottom, window.top)
-  }
-
+  proof tick_is_inside(x, y, first, line, window)
+  proof tick_is_inside(x, y, last, line, window)
   prove enters_and_leaves(line, window, entry, exit)
+
+  // An end that was cut is exactly on an edge.
   proof tick_is_at_limit(x, first, window.left, window.right)
   proof tick_is_at_limit(y, first, window.bottom, window.top)
   proof tick_is_at_limit(x, last, window.left, window.right)
   proof tick_is_at_limit(y, last, window.bottom, window.top)
-  prove piece.from == line.from or is_at_edge(piece.from, line.from, window)
-  prove piece.to == line.to or is_at_edge(piece.to, line.to, window)
   piece
 }

@@ -138,7 +138,6 @@ fn Plotter.move_through(edit self, coordinates: [Int]) {
   }
 
   for index, pair in coordinates.chunks(2) {
-    invariant 2 * index <= coordinates.size
     invariant @pen.at == start.through(coordinates, index, @is_relative).end
     invariant if @pen.is_down and @pen.is_held {
       @pen.ink == start.through(coordinates, index, @is_relative).ink

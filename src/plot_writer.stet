@@ -26,7 +26,6 @@ pub fn write(layers: [Layer]) -> Text {
     }
 
     text.add("PU;\n")
-    prove adds_layer(text, before, layer, moves)
   }
 
   text + "SP0;\n"

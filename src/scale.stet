@@ -113,10 +113,10 @@ pub fn fit(lines: [Line], target: Rect) -> List<Line> {
     to: fit_point(line.to, source, target),
   })
 
+  // `fit_point` has run, so `largest_ratio` returns. That ratio and its image are the claim's.
   prove fitted[0].from == fit_point(lines[0].from, source, target)
   spec ratio = largest_ratio(source, target)
   spec image = image_of(source, ratio, target)
-  prove ratio.moves_all(lines, source, fitted, image)
   proof bounds_are_kept(ratio, lines, source, fitted, image)
   prove is_centered(image, target)
   prove spans(image, target) or source.is_point()

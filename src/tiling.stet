@@ -108,21 +108,12 @@ pub fn tile(drawing: [Line], area: PlotArea, orientation: Orientation) -> Tiling
   grid = Grid { covered: geometry.bounds(drawing), area, orientation }
   var by_cell = Map<Cell, List<Line>>()
   for done, line in drawing {
-    invariant every cell, pieces in by_cell { all_belong_on(pieces, drawing, grid, cell) }
-    invariant every earlier in drawing[..done] {
-      every cell: Cell { is_shared_out(earlier, grid, cell, by_cell) }
-    }
-
-    invariant every cell, pieces in by_cell { are_cut_from(pieces, drawing, grid, cell) }
+    invariant is_tiled_up_to(done, drawing, grid, by_cell)
 
     cells = cells_along(line, grid)
     for tried, cell in cells {
-      invariant every each, pieces in by_cell { all_belong_on(pieces, drawing, grid, each) }
-      invariant every earlier in drawing[..done] {
-        every each: Cell { is_shared_out(earlier, grid, each, by_cell) }
-      }
-
-      invariant every each in cells[..tried] { is_shared_out(line, grid, each, by_cell) }
+      invariant is_tiled_up_to(done, drawing, grid, by_cell)
+      invariant every earlier in cells[..tried] { is_shared_out(line, grid, earlier, by_cell) }
 
       piece = clip(line, grid.window(cell)) else continue
 
@@ -165,10 +156,7 @@ fn cells_along(line: Line, grid: Grid) -> List<Cell> {
       }
     }
 
-    spec earlier = cells
     for row in first_row..last_row + 1 {
-      invariant every cell in cells { grid.has(cell) }
-      invariant every cell in earlier { cells.has(cell) }
       invariant every cell: Cell {
         if cell.column == column and first_row <= cell.row < row { cells.has(cell) }
       }

@@ -1,5 +1,15 @@
 part of clip
 
+proof fn tick_is_inside(x: Axis, y: Axis, tick: Int, line: Line, window: Rect) {
+  require line == Line(x.start, y.start, x.end, y.end), x.ticks == y.ticks
+  require x.is_within(tick, window.left, window.right), y.is_within(tick, window.bottom, window.top)
+  claim Place { part: tick, whole: x.ticks }.is_inside(line, window)
+
+  // Each coordinate is taken by itself.
+  tick_is_between(x, tick, window.left, window.right)
+  tick_is_between(y, tick, window.bottom, window.top)
+}
+
 proof fn tick_is_between(axis: Axis, tick: Int, low: Int, high: Int) {
   require axis.is_within(tick, low, high)
   claim Place { part: tick, whole: axis.ticks }.is_between(low, high, axis.start, axis.end)
@@ -28,11 +38,6 @@ proof fn rounding_keeps_order(early: Place, late: Place, start: Int, end: Int) {
   claim if start >= end { early.rounded(start, end) >= late.rounded(start, end) }
 }
 
-pub proof fn cut_enters_window(piece: Line, line: Line, window: Rect) {
-  require is_cut(piece, line, window)
-  claim any place: Place { place.is_inside(line, window) }
-}
-
 proof fn cut_is_unique(one: Line, other: Line, line: Line, window: Rect) {
   require is_cut(one, line, window), is_cut(other, line, window)
   claim one == other
@@ -45,12 +50,6 @@ proof fn cut_is_unique(one: Line, other: Line, line: Line, window: Rect) {
     rounding_keeps_order(a, b, line.from.y, line.to.y)
     rounding_keeps_order(b, a, line.from.y, line.to.y)
   }
-}
-
-// Rounding can't pass a whole edge.
-pub proof fn point_stays_inside(place: Place, line: Line, window: Rect) {
-  require place.is_inside(line, window)
-  claim window.has(place.point(line))
 }
 
 pub proof fn cut_reaches(piece: Line, line: Line, window: Rect, place: Place) {
@@ -80,6 +79,7 @@ pub proof fn enters_properly(place: Place, line: Line, window: Rect) {
     cut_reaches(piece, line, window, place)
   }
 
+  // Rounding moves each coordinate by at most half a unit.
   is_between_if_rounded_inside(place, window.left, window.right, line.from.x, line.to.x)
   is_between_if_rounded_inside(place, window.bottom, window.top, line.from.y, line.to.y)
 }
@@ -103,7 +103,6 @@ pub proof fn cut_exists(place: Place, line: Line, window: Rect) {
   y = Axis { start: line.from.y, end: line.to.y, ticks: run * rise, ticks_per_unit: run }
   axis_returns(x, window.left, window.right)
   axis_returns(y, window.bottom, window.top)
-  prove clip(line, window) returns _
   prove clip(line, window) is some(piece) and is_cut(piece, line, window)
 }
 

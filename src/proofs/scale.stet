@@ -37,6 +37,7 @@ proof fn bounds_are_kept(ratio: Ratio, before: [Line], source: Rect, after: [Lin
     keeps_edges(line.from, source, after[index].from, image)
       and keeps_edges(line.to, source, after[index].to, image)
   } by {
+    // Either end of a line may be the one that touches an edge.
     edges_are_kept(ratio, line.from, source, after[index].from, image)
     edges_are_kept(ratio, line.to, source, after[index].to, image)
   }

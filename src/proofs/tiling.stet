@@ -9,17 +9,28 @@ spec fn is_shared_out(line: Line, grid: Grid, cell: Cell, by_cell: Map<Cell, Lis
   }
 }
 
+// Whether the first `done` lines are shared out, and no cell has a piece that it shouldn't.
+spec fn is_tiled_up_to(
+  done: Size,
+  drawing: [Line],
+  grid: Grid,
+  by_cell: Map<Cell, List<Line>>,
+) -> Bool {
+  (every cell, pieces in by_cell { all_belong_on(pieces, drawing, grid, cell) })
+    and (every cell, pieces in by_cell { are_cut_from(pieces, drawing, grid, cell) })
+    and every line in drawing[..min(done, drawing.size)] {
+      every cell: Cell { is_shared_out(line, grid, cell, by_cell) }
+    }
+}
+
 proof fn cut_windows_meet_line(line: Line) {
   claim every piece: Line, window: Rect {
     if is_cut(piece, line, window) {
       window.left <= line.bounds().right and line.bounds().left <= window.right
     }
   } by {
-    clipping.cut_enters_window(piece, line, window)
     prove every place: Place {
       if place.is_inside(line, window) { window.has(place.point(line)) }
-    } by {
-      clipping.point_stays_inside(place, line, window)
     }
   }
 }
@@ -33,13 +44,11 @@ proof fn cut_windows_meet_strip(line: Line, strip: Rect, in_strip: Line) {
       window.bottom <= in_strip.bounds().top and in_strip.bounds().bottom <= window.top
     }
   } by {
-    clipping.cut_enters_window(piece, line, window)
     prove every place: Place {
       if place.is_inside(line, window) {
         window.bottom <= in_strip.bounds().top and in_strip.bounds().bottom <= window.top
       }
     } by {
-      clipping.point_stays_inside(place, line, window)
       prove place.is_inside(line, strip)
       clipping.cut_reaches(in_strip, line, strip, place)
     }
@@ -72,8 +81,5 @@ proof fn place_is_shown(tiling: Tiling, line: Line, place: Place) {
   } by {
     clipping.enters_properly(place, line, window)
     clipping.cut_exists(place, line, window)
-    prove every piece: Line {
-      if is_cut(piece, line, window) { belongs_on(piece, line, tiling.grid, cell) }
-    }
   }
 }
