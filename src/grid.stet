@@ -20,7 +20,12 @@ Cell is Ordered
 // People count from 1, so the bottom left sheet is R1C1.
 pub fn Cell.row_name(self) -> Text { "R{@row + 1}" }
 pub fn Cell.column_name(self) -> Text { "C{@column + 1}" }
-pub fn Cell.name(self) -> Text { @row_name() + @column_name() }
+
+pub fn Cell.name(self) -> Text {
+  claim result == "R{@row + 1}C{@column + 1}"
+
+  @row_name() + @column_name()
+}
 
 // Sheets are laid from the bottom left corner of `covered` until all of it is covered.
 pub data Grid { covered: Rect, area: PlotArea, orientation: Orientation }

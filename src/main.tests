@@ -34,12 +34,22 @@ test "a letter is enlarged onto three sheets, and the blank one isn't written" w
   })
 }
 
+test "unless it's asked to, a job never needs a second pen" with scenarios {
+  with_tool(() => {
+    expect run_command("l.plt --width 40cm -o job").exit_code == 0
+    plot = saved(each("job/R1C1.plt", "job/map.plt"))
+    expect plot.lines().filter(line => line.starts_with("SP")) == ["SP1;", "SP1;", "SP0;"]
+  })
+}
+
 test "each kind of mistake has its message and exit code" with scenarios {
   with_tool(() => {
     expect run_command("- --width 1m -o job", input: "PD1,1;\nPD5;")
       == refused(1, "-:2:1: PD has an x with no y")
     expect run_command("- --width 1m -o job", input: "PU5,5;")
       == refused(1, "the plot draws nothing")
+    expect run_command("- --width 1m -o job", input: "PU5,5;PD;")
+      == refused(1, "the plot is a single dot, so it can't be enlarged")
     expect run_command("x.plt --width 1m -o job") == refused(2, "\"x.plt\": no such file or folder")
     expect run_command("l.plt -o job")
       == refused(2, "give the wall's --width, its --height or both")

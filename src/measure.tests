@@ -15,6 +15,18 @@ test "paper has a name or a size" {
     == Paper { width: Length { units: 11_880 }, height: Length { units: 8400 } }
 }
 
+test "each A size is the next larger one cut in half" {
+  (larger, smaller) = each(("a1", "a2"), ("a2", "a3"), ("a3", "a4"))
+  whole = Paper.read(larger) else panic("it's a known size")
+  half = mm(whole.width.units / units_per_mm / 2)
+  expect Paper.read(smaller) == Paper { width: whole.height, height: half }
+}
+
+test "American paper lies with its long side along the plotter's x axis too" {
+  expect ["letter", "tabloid"].filter_map(name => Paper.read(name)?.text())
+    == ["279.4x215.9mm", "431.8x279.4mm"]
+}
+
 test "other paper is refused" {
   expect Paper.read(each("", "a9", "297x210", "x210mm", "297mm", "1x2x3mm")) is none
 }

@@ -70,6 +70,8 @@ test "an instruction that would change the drawing is never skipped" {
 
 test "two pages aren't drawn over each other" {
   expect refusal("PD1,1;PG;PA0,0;PD2,2").starts_with("1:16 PD draws on a second page")
+  expect refusal("PD1,1;PG;IN;PD2,2").starts_with("1:13 PD draws on a second page")
+  expect refusal("PD1,1;PG;SP0;PD;SP1;PA2,2").starts_with("1:21 PA draws on a second page")
 }
 
 test "a damaged file is read or refused, with no panic" (position: u8, new_byte: u8?) {

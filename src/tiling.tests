@@ -24,6 +24,12 @@ test "a line that only touches a sheet leaves it blank" {
     == [(0, 0), (0, 2)]
 }
 
+test "a line that cuts a sheet's corner by less than half a unit leaves it blank" {
+  // The line enters the top right sheet at 90,50.33 and leaves it at 90.33,50.
+  drawing = [Line(0, 0, 0, 0), Line(40, 101, 115, 25)]
+  expect places(tile(drawing, paper, :landscape)) == [(0, 0), (0, 1), (1, 0)]
+}
+
 test "the paper is turned to suit the drawing, and landscape wins a tie" {
   expect choose([Line(0, 0, 190, 10)], paper).chosen.grid.orientation == :landscape
   expect choose([Line(0, 0, 10, 190)], paper).chosen.grid.orientation == :portrait
