@@ -69,6 +69,14 @@ pub fn Grid.window(self, cell: Cell) -> Rect {
   claim every window: Rect { @lays(cell, window) == (@has(cell) and window == result) }
   claim every point: Point { result.has(point) == @covers(cell, point) }
 
+  // It's the whole plot area, with its long side across in landscape, and up in portrait.
+  claim (result.width(), result.height()) == (@area.width, @area.height)
+    or (result.width(), result.height()) == (@area.height, @area.width)
+  claim match @orientation {
+    :landscape => result.width() >= result.height()
+    :portrait => result.width() <= result.height()
+  }
+
   left = @covered.left + cell.column * (@sheet_width() - @area.overlap)
   bottom = @covered.bottom + cell.row * (@sheet_height() - @area.overlap)
   Rect { left, bottom, right: left + @sheet_width(), top: bottom + @sheet_height() }

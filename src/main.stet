@@ -63,8 +63,7 @@ fn report(exit_code: u8, message: Str) -> u8 {
 }
 
 fn run(options: Options) {
-  // The job that's saved is of the drawing that was read, on the wall and paper that were asked
-  // for.
+  // The job that's saved is of the drawing that was read, on the wall and paper that were given.
   claim before save(_, saved, mark_pen) {
     area = saved.choice.chosen.grid.area
     (last plot_reader.read returned drawing and saved.is_of(drawing, area))

@@ -43,8 +43,7 @@ pub fn choose(drawing: [Line], area: PlotArea) -> Choice {
   }
 }
 
-// Whether there are some pieces, and each is a part of a drawn line that's inside the cell's
-// window.
+// Whether there are some pieces, and each is a part of a drawn line that the cell covers.
 spec fn are_cut_from(pieces: [Line], drawing: [Line], grid: Grid, cell: Cell) -> Bool {
   pieces.size > 0 and grid.covers_all(cell, pieces) and every piece in pieces {
     any line in drawing { is_part_of(piece, line) }
