@@ -46,21 +46,31 @@ label, is refused with its line and column, so export lettering as outlines made
 
 ## What's proved, and what's tested
 
-Proved, wherever the code returns an answer:
-- **Clipping never draws where the pen was lifted.** A move with the pen lifted leaves no line. Each
-  piece of lettering on a sheet lies on one of the enlarged drawing's lines, to the nearest plotter
-  unit (0.025 mm). The pen moves made for a list of pieces draw exactly those pieces. Reading and
-  writing the instructions' text is only tested.
-- **Matching marks on neighboring sheets have identical wall coordinates,** in whole plotter units.
-  That's proved of their centers. Their shape, and their listing in map.txt, are only tested.
-- **The chosen orientation needs no more sheets than the other,** and no blank sheet is counted.
-- Clipping never drops a line that enters a sheet. That it keeps all of the part inside, and that
-  every sheet a line crosses is found, are only tested.
-- Scaled lettering stays on the wall. That it fills the wall, and isn't stretched or mirrored, is
-  only tested.
+The proofs run from the lines that were read to the text of each sheet that's handed over to be
+saved. They cover every run that gets that far, and don't rule out a panic or running out of memory.
+Positions are right to the nearest plotter unit (0.025 mm) at each of two steps, scaling and clipping.
 
-Checked as it runs: every point that's plotted is inside the paper's margins.
+| What's proved | Where it's claimed |
+|-|-|
+| **Clipping never draws where the pen was lifted.** An instruction that's followed with the pen lifted leaves no ink, and one with the pen down adds just its own lines. A sheet's plot draws only pieces of the enlarged lines, its marks and its name | `Plotter.follow`, `tile`, `sheet_plot.write` |
+| **No lettering is missing.** Every place on every line is on some plotted sheet. Each sheet has all of each line that it covers, unless the line only touches it at a point | `clip`, `tile`, `choose` |
+| **Matching marks on neighboring sheets have identical wall coordinates,** in whole plotter units. Each sheet's plot has a cross at each of its four marks' places | marks.stet, `sheet_plot.write` |
+| **The chosen orientation needs no more nonblank sheets than the other.** Both counts have each nonblank sheet once, and no blank one | `choose` |
+| The lettering is as large as fits the wall, is centered, and isn't stretched or mirrored. The wall has the sides that you gave | `scale.fit`, `job.plan` |
+| No sheet's plot, nor map.plt, sends the pen outside the margins, even lifted. That's checked as it runs, too | `write_page`, `plot_writer.write` |
+| A run that succeeds has handed over every sheet's plot under its own name. It saves one folder, and never asks to replace one that has files in it | main.stet |
 
-Also tested: the saved sheets of generated drawings are hung by their marks and compared with the
-drawing. A pattern's folder is saved whole or not at all, through simulated crashes, power cuts and
-two runs at once, and overwrites nothing. No plot has been tried on a real plotter.
+Only tested:
+- **Reading text:** splitting a plot file into instructions and numbers and following each in turn,
+  which pen is held after `SP` or `IN` and where `IN` leaves it, what's refused, and the options'
+  lengths and paper sizes.
+- **The assembly map.** The saved sheets of generated drawings are hung by their marks where map.txt
+  says, and compared with the drawing. Then map.plt and map.svg are compared with those sheets: the
+  lettering, and each sheet's corners and name.
+- **The guides' looks:** the marks' size and diamonds, the font, and where a name sits on its sheet.
+- The wall's other side when only one is given, that landscape wins a tie, and the printed summary.
+- **Saving.** The files hold what was handed over. A pattern's folder is saved whole or not at all,
+  through simulated crashes, power cuts and two runs at once, and overwrites nothing.
+
+The proofs take it that a plotter draws a straight line for `PD`, and nothing for `PU`. No plot has
+been tried on a real plotter.
