@@ -173,6 +173,8 @@ pub fn clip(line: Line, window: Rect) -> Line? {
   spec entry = Place { part: first, whole: ticks }
   spec exit = Place { part: last, whole: ticks }
   prove piece.from == entry.point(line) and piece.to == exit.point(line)
+
+  // Both are inside the window, and no place before the one or after the other is.
   proof tick_is_inside(x, y, first, line, window)
   proof tick_is_inside(x, y, last, line, window)
   prove enters_and_leaves(line, window, entry, exit)

@@ -107,6 +107,7 @@ pub fn tile(drawing: [Line], area: PlotArea, orientation: Orientation) -> Tiling
   grid = Grid { covered: geometry.bounds(drawing), area, orientation }
   var by_cell = Map<Cell, List<Line>>()
   for done, line in drawing {
+    // Pieces are only ever added, so a line that has been shared out stays so.
     invariant is_tiled_up_to(done, drawing, grid, by_cell)
 
     cells = cells_along(line, grid)

@@ -49,7 +49,6 @@ proof fn cut_windows_meet_strip(line: Line, strip: Rect, in_strip: Line) {
         window.bottom <= in_strip.bounds().top and in_strip.bounds().bottom <= window.top
       }
     } by {
-      prove place.is_inside(line, strip)
       clipping.cut_reaches(in_strip, line, strip, place)
     }
   }
