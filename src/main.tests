@@ -34,6 +34,14 @@ test "a letter is enlarged onto three sheets, and the blank one isn't written" w
   })
 }
 
+test "a point that's given twice doesn't add a sheet, or turn the paper" with scenarios {
+  with_tool(() => {
+    plot = "PU13,5;PD-19,20,-3,-15;{each("", "PD-3,-15;")}PU;"
+    summary = run_command("- --width 640mm -o job", input: plot).stdout
+    expect summary.lines()[2] == "Sheets:     8 portrait (landscape would take 9)"
+  })
+}
+
 test "unless it's asked to, a job never needs a second pen" with scenarios {
   with_tool(() => {
     expect run_command("l.plt --width 40cm -o job").exit_code == 0
