@@ -56,8 +56,11 @@ pub spec fn shows_only(tiling: Tiling, drawing: [Line]) -> Bool {
 
 // Whether the piece is all of the line that the sheet at `cell` covers, and is more than a touch.
 spec fn belongs_on(piece: Line, line: Line, grid: Grid, cell: Cell) -> Bool {
-  (piece.from != piece.to or line.from == line.to)
-    and any window: Rect { grid.lays(cell, window) and is_cut(piece, line, window) }
+  any window: Rect {
+    grid.lays(cell, window)
+      and is_cut(piece, line, window)
+      and (piece.from != piece.to or is_well_inside(piece.from, window, grid.covered))
+  }
 }
 
 spec fn all_belong_on(pieces: [Line], drawing: [Line], grid: Grid, cell: Cell) -> Bool {

@@ -1,3 +1,4 @@
+import ./geometry { Point }
 import ./helpers { SmallLine, lines_of }
 
 const paper = PlotArea { width: 100, height: 60, overlap: 10 }
@@ -53,7 +54,8 @@ fn plain_sheets(drawing: [Line], width: Int, height: Int, overlap: Int) -> List<
       window = Rect { left, bottom, right: left + width, top: bottom + height }
       lines = drawing.filter_map(line => {
         piece = try clip(line, window)
-        if piece.from != piece.to or line.from == line.to { some(piece) } else { none }
+        is_shown = piece.from != piece.to or surrounds(window, piece.from, around)
+        if is_shown { some(piece) } else { none }
       })
 
       if not lines.is_empty() { sheets.push(Sheet { cell: Cell { row, column }, lines }) }
@@ -61,6 +63,12 @@ fn plain_sheets(drawing: [Line], width: Int, height: Int, overlap: Int) -> List<
   }
 
   sheets
+}
+
+// Whether the window has each point next to this one that's within the drawing.
+fn surrounds(window: Rect, point: Point, drawing: Rect) -> Bool {
+  next_to = [(-1, 0), (1, 0), (0, -1), (0, 1)].map(((x, y)) => Point(point.x + x, point.y + y))
+  next_to.all(near => window.has(near) or not drawing.has(near))
 }
 
 fn plain_starts(from: Int, to: Int, size: Int, overlap: Int) -> List<Int> {
@@ -90,4 +98,25 @@ test "matches trying every line on every sheet" (
   Choice { chosen, other } = choose(drawing, PlotArea { width: long, height: short, overlap })
   expect (chosen.sheets, other.sheets)
     == if tall.size < wide.size { (tall, wide) } else { (wide, tall) }
+}
+
+test "inking a line's points again never changes which sheets are plotted" (
+  first: SmallLine,
+  rest: List<SmallLine>,
+  orientation: Orientation,
+) {
+  drawing = lines_of(rest) + [first.line()]
+  area = PlotArea { width: 9, height: 6, overlap: 2 }
+  expect places(tile(drawing + drawing.flat_map(dots_along), area, orientation))
+    == places(tile(drawing, area, orientation))
+}
+
+// A dot at each whole point that's exactly on the line.
+fn dots_along(line: Line) -> List<Line> {
+  (run, rise) = (line.to.x - line.from.x, line.to.y - line.from.y)
+  steps = max(run.abs().gcd(rise.abs()), 1)
+  List.filled_by(steps + 1, step => {
+    at = Point(line.from.x + run / steps * step, line.from.y + rise / steps * step)
+    Line { from: at, to: at }
+  })
 }
