@@ -22,8 +22,9 @@
 - Sheets are laid from the lettering's bottom left corner. The grid isn't slid about to save paper.
 - The top row and the right column may overhang the wall, and so may their outer marks.
 - The drawing's size is that of its ink. Moves with the pen lifted don't count.
-- A pen that's lowered and lifted in one place leaves a dot, which is ink. A line that only touches
-  a sheet at one point, to the nearest plotter unit, leaves it blank, and so do its marks and its name.
+- A pen that's lowered and lifted in one place leaves a dot, which is ink.
+- A line or a dot that only touches a sheet at one point of its edge, to the nearest plotter unit, is
+  left to the neighbor that reaches past that edge. Marks and a name don't make a sheet nonblank.
 - Every sheet has all four marks, even beside a blank one. They're 10 mm across, or as wide as the
   overlap if that's less.
 - All the drawing's pens become pen 1. After `SP0`, nothing is drawn until the next pen or `IN`.

@@ -53,7 +53,7 @@ Positions are right to the nearest plotter unit (0.025 mm) at each of two steps,
 | What's proved | Where it's claimed |
 |-|-|
 | **Clipping never draws where the pen was lifted.** An instruction that's followed with the pen lifted leaves no ink, and one with the pen down adds just its own lines. A sheet's plot draws only pieces of the enlarged lines, its marks and its name | `Plotter.follow`, `tile`, `sheet_plot.write` |
-| **No lettering is missing.** Every place on every line is on some plotted sheet. Each sheet has all of each line that it covers, unless the line only touches it at a point | `clip`, `tile`, `choose` |
+| **No lettering is missing.** Every place on every line is on some plotted sheet. Each sheet has all of each line that it covers, unless that's a single point on an edge that a neighbor reaches past | `clip`, `tile`, `choose` |
 | **Matching marks on neighboring sheets have identical wall coordinates,** in whole plotter units. Each sheet's plot has a cross at each of its four marks' places | marks.stet, `sheet_plot.write` |
 | **The chosen orientation needs no more nonblank sheets than the other.** Both counts have each nonblank sheet once, and no blank one | `choose` |
 | The lettering is as large as fits the wall, is centered, and isn't stretched or mirrored. The wall has the sides that you gave | `scale.fit`, `job.plan` |

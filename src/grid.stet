@@ -82,6 +82,15 @@ pub fn Grid.window(self, cell: Cell) -> Rect {
   Rect { left, bottom, right: left + @sheet_width(), top: bottom + @sheet_height() }
 }
 
+// Whether a point of the sheet is on one of its edges that a neighbor reaches past.
+pub fn Grid.is_on_shared_edge(self, cell: Cell, point: Point) -> Bool {
+  window = @window(cell)
+  (point.x == window.left and point.x > @covered.left)
+    or (point.x == window.right and point.x < @covered.right)
+    or (point.y == window.bottom and point.y > @covered.bottom)
+    or (point.y == window.top and point.y < @covered.top)
+}
+
 // The first and last columns that show some of `part`, which is inside what's covered.
 pub fn Grid.columns_over(self, part: Rect) -> (Int, Int) {
   @across().sheets_over(part.left, part.right)

@@ -120,8 +120,8 @@ pub fn tile(drawing: [Line], area: PlotArea, orientation: Orientation) -> Tiling
 
       piece = clip(line, grid.window(cell)) else continue
 
-      // A line that only touches a sheet leaves it blank.
-      if piece.is_dot() and not line.is_dot() { continue }
+      // Ink that only touches a sheet's edge leaves it blank, since a neighbor shows that place.
+      if piece.is_dot() and grid.is_on_shared_edge(cell, piece.from) { continue }
       by_cell.get_or_insert(cell, []).push(piece)
     }
   }
