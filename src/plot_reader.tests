@@ -68,6 +68,12 @@ test "an instruction that would change the drawing is never skipped" {
   expect refusal(text).starts_with("1:1 {text.first_bytes(2)} isn't supported")
 }
 
+test "the gaps in a dashed or dotted line aren't inked over" {
+  // LT0 has a plotter draw only a dot at each point.
+  expect refusal("{each("LT0", "LT2,10", "LT-3")};PD100,0,100,100;")
+    == "1:1 LT asks for dashed or dotted lines: export the drawing with solid ones"
+}
+
 test "two pages aren't drawn over each other" {
   expect refusal("PD1,1;PG;PA0,0;PD2,2").starts_with("1:16 PD draws on a second page")
   expect refusal("PD1,1;PG;IN;PD2,2").starts_with("1:13 PD draws on a second page")
