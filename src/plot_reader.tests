@@ -68,6 +68,26 @@ test "an instruction that would change the drawing is never skipped" {
   expect refusal(text).starts_with("1:1 {text.first_bytes(2)} isn't supported")
 }
 
+// What HP-GL's instructions do, as far as is known here. Any other may change where the ink goes.
+const followed = ["PU", "PD", "PA", "PR", "IN", "DF", "SP", "PG"]
+const never_moving_ink = ["VS", "FS", "AS", "PT", "PW", "PS", "IP"]
+const off_without_numbers = ["LT", "SC", "IW", "RO"]
+
+test "of all two-letter instructions, just those that leave the ink alone are passed over" {
+  numbers = each("", "2", "90", "2,10", "0,9,0,9")
+  for first in "ABCDEFGHIJKLMNOPQRSTUVWXYZ".chars {
+    for second in "ABCDEFGHIJKLMNOPQRSTUVWXYZ".chars {
+      name = "{first}{second}"
+      plot = "PD1,2;{name}{numbers};PD3,4;"
+      if never_moving_ink.has(name) or (off_without_numbers.has(name) and numbers.is_empty()) {
+        expect read(plot) == read("PD1,2,3,4;")
+      } else if not followed.has(name) {
+        expect refusal(plot).first_bytes(6) == "1:7 {name}"
+      }
+    }
+  }
+}
+
 test "the gaps in a dashed or dotted line aren't inked over" {
   // LT0 has a plotter draw only a dot at each point.
   expect refusal("{each("LT0", "LT2,10", "LT-3")};PD100,0,100,100;")
