@@ -29,9 +29,9 @@
   overlap if that's less.
 - All the drawing's pens become pen 1. After `SP0`, nothing is drawn until the next pen or `IN`.
 - `IN` lifts the pen and returns it to 0,0, in absolute steps.
-- Line styles and widths are dropped, so a dashed line is plotted solid.
-- `SC`, `IW` and `RO` are accepted only where they switch their effect off. Drawing on a second page
-  is refused.
+- Pen widths are dropped.
+- `LT` (dashes), `SC`, `IW` and `RO` are accepted only where they switch their effect off.
+  Drawing on a second page is refused.
 - Coordinates are read to six decimal places. They, and all lengths, are limited to HP-GL/2's range
   of 2^30 units.
 - A plot doesn't eject its sheet, since not every plotter knows how.

@@ -28,6 +28,7 @@ table Refusal  | message: Str {
   unpaired     | "has an x with no y"
   out_of_range | "moves the pen beyond a plotter's range"
   bad_pen      | "takes one pen number"
+  dashed       | "asks for dashed or dotted lines: export the drawing with solid ones"
   second_page  | "draws on a second page: put each sign in its own file"
 }
 
@@ -103,8 +104,10 @@ fn Plotter.set_up(edit self, instruction: Instruction) {
       @pen.lift()
       @is_page_over = not @pen.ink.is_empty()
     }
-    // Speed, force, line style, paper size and the scaling points don't change where a line goes.
-    "VS" | "FS" | "AS" | "LT" | "PT" | "PW" | "PS" | "IP" => {}
+    // A plotter lifts its pen between the dashes of any line type but the plain one.
+    "LT" => if not instruction.numbers.is_empty() { fail Refusal.dashed }
+    // Speed, force, pen width, paper size and the scaling points don't change where a line goes.
+    "VS" | "FS" | "AS" | "PT" | "PW" | "PS" | "IP" => {}
     // Scaling, a window and rotation would, so they're accepted only where they're switched off.
     "SC" | "IW" if instruction.numbers.is_empty() => {}
     "RO" if instruction.numbers is [] | [0] => {}
