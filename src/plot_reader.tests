@@ -63,6 +63,10 @@ test "what a drawing program puts around its lines is passed over" {
   expect read(exported) == in_steps([Line(1, 2, 3, 4)])
 }
 
+test "a serial sequence doesn't swallow the digits after it" {
+  expect refusal("PD100,1\u{1b}.B00;") == "1:11 expected a colon after the serial line's settings"
+}
+
 test "an instruction that would change the drawing is never skipped" {
   text = each("SC0,1,0,1", "IW0,0,5,5", "RO90", "AA0,0,90", "LBCHOP BAR\u{3}", "PE<=?")
   expect refusal(text).starts_with("1:1 {text.first_bytes(2)} isn't supported")
