@@ -67,6 +67,19 @@ test "a serial sequence doesn't swallow the digits after it" {
   expect refusal("PD100,1\u{1b}.B00;") == "1:11 expected a colon after the serial line's settings"
 }
 
+const two_strokes = "IN;SP1;PU10,20;PD300,400,50,60.5;PU;PR70,-80;PD90,100;PU;"
+
+test "wherever a serial sequence falls, the drawing is the same or is refused" {
+  sequence = each("\u{1b}.B", "\u{1b}.(", "\u{1b}.M:", "\u{1b}.I81;;17:")
+  for at in 0..=two_strokes.size {
+    plot = "{two_strokes[..at]}{sequence}{two_strokes[at..]}"
+    is_between_instructions = at == 0 or two_strokes[at - 1] == ';'
+    if is_between_instructions or refusal(plot) == "accepted" {
+      expect read(plot) == read(two_strokes)
+    }
+  }
+}
+
 test "an instruction that would change the drawing is never skipped" {
   text = each("SC0,1,0,1", "IW0,0,5,5", "RO90", "AA0,0,90", "LBCHOP BAR\u{3}", "PE<=?")
   expect refusal(text).starts_with("1:1 {text.first_bytes(2)} isn't supported")
