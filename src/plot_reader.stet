@@ -12,7 +12,7 @@ const max_steps = max_units * steps_per_unit
 const digits = ascii_set_where(c => c is '0'..='9')
 const number_start = ascii_set("+-.0123456789")
 const blanks = ascii_set(" \t\r\n")
-const serial_settings = ascii_set("0123456789;:")
+const serial_settings = ascii_set("0123456789;")
 
 // Old programs pad a file with NUL or Ctrl-Z.
 const between_instructions = ascii_set("; \t\r\n\u{0}\u{1a}")
@@ -177,7 +177,14 @@ fn skip_to_instruction(edit scanner: Scanner) {
   scanner.skip_while(between_instructions)
   while scanner.eat("\u{1b}.") {
     _ = scanner.next()
-    scanner.skip_while(serial_settings)
+
+    // Digits with no colon after them are the rest of an instruction that the sequence interrupted.
+    offset = scanner.offset()
+    has_digits = scanner.eat_while(serial_settings).find_in(digits) is not none
+    if not scanner.eat(":") and has_digits {
+      fail scanner.error_at(offset, "expected a colon after the serial line's settings")
+    }
+
     scanner.skip_while(between_instructions)
   }
 }
