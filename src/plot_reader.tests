@@ -117,6 +117,11 @@ test "two pages aren't drawn over each other" {
   expect refusal("PD1,1;PG;SP0;PD;SP1;PA2,2").starts_with("1:21 PA draws on a second page")
 }
 
+test "two strokes aren't joined up when the PU between them has been zeroed" {
+  expect refusal("PD9,0;{"\u{0}".repeat("PU0,9;".size)}PD9,9;")
+    == "1:7 the file is damaged: it has zero bytes before its end"
+}
+
 test "a damaged file is read or refused, with no panic" (position: u8, new_byte: u8?) {
   var bytes = copy exported.bytes
   index = Int(position) % bytes.size
