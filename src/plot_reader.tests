@@ -122,6 +122,20 @@ test "two strokes aren't joined up when the PU between them has been zeroed" {
     == "1:7 the file is damaged: it has zero bytes before its end"
 }
 
+test "any zeroed stretch before a file's last instruction is refused" {
+  for end in 1..=two_strokes.size - "PU;".size {
+    for start in 0..end {
+      zeros = "\u{0}".repeat(end - start)
+      expect refusal("{two_strokes[..start]}{zeros}{two_strokes[end..]}") != "accepted"
+    }
+  }
+}
+
+test "padding at a file's end changes nothing" {
+  padding = each("\u{0}\u{0}", "\u{1a}\u{0}", "\r\n\u{0}\u{1a}\r\n")
+  expect read(two_strokes + padding) == read(two_strokes)
+}
+
 test "a damaged file is read or refused, with no panic" (position: u8, new_byte: u8?) {
   var bytes = copy exported.bytes
   index = Int(position) % bytes.size
