@@ -32,6 +32,8 @@
 - Pen widths are dropped.
 - `LT` (dashes), `SC`, `IW` and `RO` are accepted only where they switch their effect off.
   Drawing on a second page is refused.
+- Zero bytes may pad a file's end. Anywhere else they're taken for damage, and the file is refused.
+- Sequences for the serial line, such as `ESC.I81;;17:`, are passed over between instructions.
 - Coordinates are read to six decimal places. They, and all lengths, are limited to HP-GL/2's range
   of 2^30 units.
 - A plot doesn't eject its sheet, since not every plotter knows how.

@@ -34,12 +34,18 @@ table Refusal  | message: Str {
 
 // Returns the lines in the order they're drawn, with their coordinates in steps.
 pub fn read(text: Str) -> List<Line> {
-  var scanner = scan.new(text.trim_prefix("\u{feff}"))
+  (plot, padding) = text.trim_prefix("\u{feff}").cut('\u{0}')
+  var scanner = scan.new(plot)
   var plotter = Plotter { pen: Pen() }
   while read_instruction(edit scanner) is some(instruction) {
     plotter.follow(instruction) catch refusal {
       fail scanner.error_at(instruction.offset, "{instruction.name} {refusal.message}")
     }
+  }
+
+  // Zeros with more of the plot after them may stand where a PU was.
+  if padding is some(rest) and rest.skip(0, between_instructions) < rest.size {
+    fail scanner.error_at(plot.size, "the file is damaged: it has zero bytes before its end")
   }
 
   plotter.pen.ink
