@@ -74,6 +74,20 @@ fn Plotter.follow(edit self, instruction: Instruction) {
     @pen.at == path.end and (not @pen.is_down or not @pen.is_held or @pen.ink == path.ink)
   }
 
+  // Nothing else moves the pen, except that IN sends it home.
+  claim if instruction.name is not "PU" | "PD" | "PA" | "PR" {
+    @pen.at == if instruction.name == "IN" { Point(0, 0) } else { old @pen.at }
+  }
+
+  // Only SP puts the pen away, and only SP or IN takes one.
+  claim if succeeds {
+    @pen.is_held == match instruction.name {
+      "SP" => instruction.numbers is not [] | [0]
+      "IN" => true
+      else => old @pen.is_held
+    }
+  }
+
   claim @is_relative == match instruction.name {
     "PR" => true
     "PA" | "IN" | "DF" => false
