@@ -114,8 +114,18 @@ fn save(folder: Path, planned: Job, mark_pen: PenNumber) {
     }
   }
 
+  claim before add_file(_, name, contents) {
+    if name == "map.plt" { sheet_plot.stays_within(contents, chosen.grid.area) }
+  }
+
   claim if succeeds {
     every sheet in chosen.sheets { add_file(name: "{sheet.cell.name()}.plt") returned _ }
+  }
+
+  claim if succeeds {
+    add_file(name: "map.plt") returned _
+      and add_file(name: "map.svg") returned _
+      and add_file(name: "map.txt") returned _
   }
 
   claim if succeeds { file_trees.save_tree_with returned _ }

@@ -1,7 +1,7 @@
 // The plot for one sheet: its lettering, and then its marks and its name.
 import ./font
 import ./geometry { Line, Rect }
-import ./grid { Cell, Grid }
+import ./grid { Cell, Grid, PlotArea }
 import ./marks
 import ./plot_writer { Layer, PenNumber, is_plot_of }
 import ./scale
@@ -48,6 +48,16 @@ spec fn hang_as(plotted: [Line], on_wall: [Line], grid: Grid, cell: Cell) -> Boo
     reach.has_line(line)
       and grid.hangs_at(cell, line.from, on_wall[index].from)
       and grid.hangs_at(cell, line.to, on_wall[index].to)
+  }
+}
+
+// Whether the plot keeps the pen inside the margins.
+pub spec fn stays_within(plot: [u8], area: PlotArea) -> Bool {
+  reach = Rect { left: 0, bottom: 0, right: area.width, top: area.height }
+  any first: Layer, second: Layer {
+    is_plot_of(plot, [first, second])
+      and (every line in first.lines { reach.has_line(line) })
+      and (every line in second.lines { reach.has_line(line) })
   }
 }
 
