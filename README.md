@@ -18,10 +18,11 @@ Build it with `stet build`, which writes the command to tmp/main. Then:
 | map.svg | The same map, to look over in a browser before you use any paper |
 | map.txt | Where every mark goes on the wall |
 
-Load every sheet into the plotter the same way, with its long side along the plotter's x axis:
-portrait plots are already turned. Hang each one with its name upright at the bottom, and overlap
-it with its neighbors until the diamond marks meet. Where blank sheets leave a gap, as between two
-words, measure the next sheet's place from map.txt.
+Load every sheet into the plotter the same way, since the plots are already turned to suit. A named
+paper's long side goes along the plotter's x axis, and so does the first side of a size that you give.
+Hang each sheet with its name upright at the bottom, and overlap it with its neighbors until the
+diamond marks meet. Where blank sheets leave a gap, as between two words, measure the next sheet's
+place from map.txt.
 
 ## Options
 
@@ -35,14 +36,17 @@ words, measure the next sheet's place from map.txt.
 | `--mark-pen` | `1` | The pen for marks and names. Lettering uses pen 1 |
 
 A length needs its unit: `mm`, `cm`, `m`, `in` or `ft`. The exit code is 1 for a plot that can't be
-used, 2 for wrong options or a file that can't be read, and 3 if the pattern can't be saved.
+used, 2 for wrong options or a file that can't be read, and 3 if the pattern can't be saved. If
+the pattern is saved but its summary can't be printed, it's 101, or 141 for a closed pipe.
 
 ## Plot files
 
 The drawing is an HP-GL file, or `-` for standard input. `PU` lifts the pen, `PD` lowers it, and
-`PA` and `PR` choose absolute or relative steps. Each may have x,y pairs to move through. The usual
-set-up instructions, such as `IN`, `SP` and `VS`, are accepted. Anything else, such as an arc or a
-label, is refused with its line and column, so export lettering as outlines made of straight lines.
+`PA` and `PR` choose absolute or relative steps. Each may have x,y pairs to move through. The set-up
+instructions `IN`, `DF`, `SP`, `PG`, `VS`, `FS`, `AS`, `PT`, `PW`, `PS` and `IP` are accepted, and so
+are `LT`, `SC`, `IW` and `RO` where they switch their effect off. Anything else, such as an arc, a
+label or a dashed line, is refused with its line and column, so export lettering as outlines made of
+solid, straight lines.
 
 ## What's proved, and what's tested
 
@@ -57,13 +61,12 @@ Positions are right to the nearest plotter unit (0.025 mm) at each of two steps,
 | **Matching marks on neighboring sheets have identical wall coordinates,** in whole plotter units. Each sheet's plot has a cross at each of its four marks' places | marks.stet, `sheet_plot.write` |
 | **The chosen orientation needs no more nonblank sheets than the other.** Both counts have each nonblank sheet once, and no blank one | `choose` |
 | The lettering is as large as fits the wall, is centered, and isn't stretched or mirrored. The wall has the sides that you gave | `scale.fit`, `job.plan` |
-| No sheet's plot, nor map.plt, sends the pen outside the margins, even lifted. That's checked as it runs, too | `write_page`, `plot_writer.write` |
-| A run that succeeds has handed over every sheet's plot under its own name. It saves one folder, and never asks to replace one that has files in it | main.stet |
+| No sheet's plot, nor map.plt, sends the pen outside the margins, even lifted. That's checked as it runs, too | `write_page`, `assembly_map.plot`, `plot_writer.write` |
+| A run that succeeds has handed over every sheet's plot under its own name, and a file for each of the three maps. It saves one folder, and never asks to replace one that has files in it | main.stet |
 
 Only tested:
 - **Reading text:** splitting a plot file into instructions and numbers and following each in turn,
-  which pen is held after `SP` or `IN` and where `IN` leaves it, what's refused, and the options'
-  lengths and paper sizes.
+  which files are accepted or refused, and the options' lengths and paper sizes.
 - **The assembly map.** The saved sheets of generated drawings are hung by their marks where map.txt
   says, and compared with the drawing. Then map.plt and map.svg are compared with those sheets: the
   lettering, and each sheet's corners and name.
@@ -72,5 +75,5 @@ Only tested:
 - **Saving.** The files hold what was handed over. A pattern's folder is saved whole or not at all,
   through simulated crashes, power cuts and two runs at once, and overwrites nothing.
 
-The proofs take it that a plotter draws a straight line for `PD`, and nothing for `PU`. No plot has
-been tried on a real plotter.
+The proofs take it that a plotter draws a straight line for `PD`, and nothing for `PU`, and that its
+0,0 is at the margins' corner. No plot has been tried on a real plotter.
