@@ -12,7 +12,8 @@
   as `WU`, `BP`, `NP` and `LA`, is refused, and could be passed over. Dashed lines are refused too,
   and could be enlarged dash by dash.
 - **Should a file's last instruction need its semicolon?** It doesn't, so a file that's cut off in its
-  last y coordinate is read with the wrong number.
+  last y coordinate is read with the wrong number. One that's cut off, or zeroed to its end, between
+  two instructions would look whole either way.
 - **Should a large job's map.plt take several sheets?** It's one, so on A4 the example's sheet names
   are about 3 mm high on a 3 m wall, and 1 mm on a 6 m one. map.svg can be zoomed.
 - **Should a huge job be refused?** There's no limit, so `3000m` typed for `3000mm` writes 88,906 sheets
