@@ -1,23 +1,7 @@
 # Notes
 
 ## Open questions
-- **Which plotter does the shop have?** The spec names none. Plots are taken to be HP-GL at 40 units
-  to the millimetre, with 0,0 at the corner of the area that the pen can reach.
-- **Do the shop's files use arcs, circles or the plotter's own lettering?** The spec names only
-  lifting, lowering and moving. Those others are refused, since skipping one would lose part of a sign.
-- **Is a sheet blank if its only lettering lies in an overlap,** where a neighbor has it too? It's
-  taken to be nonblank, so it's plotted and counted. That can decide the orientation: the example at
-  2 m takes 24 landscape sheets, and would take 22 portrait ones if such sheets were left out.
-- **Which program writes the shop's files?** No real export has been tried. Some harmless set-up, such
-  as `WU`, `BP`, `NP` and `LA`, is refused, and could be passed over. Dashed lines are refused too,
-  and could be enlarged dash by dash.
-- **Should a file's last instruction need its semicolon?** It doesn't, so a file that's cut off in its
-  last y coordinate is read with the wrong number. One that's cut off, or zeroed to its end, between
-  two instructions would look whole either way.
-- **Should a large job's map.plt take several sheets?** It's one, so on A4 the example's sheet names
-  are about 3 mm high on a 3 m wall, and 1 mm on a 6 m one. map.svg can be zoomed.
-- **Should a huge job be refused?** There's no limit, so `3000m` typed for `3000mm` writes 88,906 sheets
-  of the example.
+None.
 
 ## Rules that must always hold
 1. No sheet has a line of lettering where the pen was lifted in my drawing.
@@ -29,6 +13,11 @@
 7. A pattern's folder holds one whole job, and nothing that I already had is overwritten.
 
 ## Other rules
+- Plots are HP-GL at 40 units to the millimetre, with 0,0 at the margins' corner.
+- Arcs, circles and labels are refused, since skipping one would lose part of a sign.
+- A sheet whose only lettering is in an overlap is nonblank, so it's plotted and counted.
+- map.plt is one sheet, however large the job.
+- There's no limit on a job's sheets.
 - Landscape is chosen when both orientations need the same number of sheets.
 - Sheets are laid from the lettering's bottom left corner. The grid isn't slid about to save paper.
 - The top row and the right column may overhang the wall, and so may their outer marks.

@@ -22,7 +22,8 @@ Load every sheet into the plotter the same way, since the plots are already turn
 paper's long side goes along the plotter's x axis, and so does the first side of a size that you give.
 Hang each sheet with its name upright at the bottom, and overlap it with its neighbors until the
 diamond marks meet. Where blank sheets leave a gap, as between two words, measure the next sheet's
-place from map.txt.
+place from map.txt. For a large job, use map.svg, which can be zoomed: map.plt is always one sheet, so
+its names get too small to read.
 
 ## Options
 
