@@ -68,6 +68,29 @@ test "each kind of mistake has its message and exit code" with scenarios {
   })
 }
 
+test "a plot that's cut off in a coordinate gives no pattern" with scenarios {
+  with_tool(() => {
+    plot = each("IN;PU0,0;PD4000,0,4000,10", "IN;PU0,0;PD4000,0,\n4000,10 \u{1a}")
+    expect run_command("- --width 1m -o job", input: plot)
+      == refused(1, "-:1:10: the file looks cut off: if it's whole, add a semicolon to end this PD")
+    expect read_file("job/map.txt") is none
+  })
+}
+
+test "a line end will do for a plot's last semicolon" with scenarios {
+  with_tool(() => {
+    summary = """
+      Wall:       1000 x 250 mm
+      Lettering:  1000 x 250 mm
+      Sheets:     5 landscape (portrait would take 7)
+      Layout:     2 rows by 4 columns, with 3 left blank
+
+      """
+    expect run_command("- --width 1m -o job", input: "IN;PU0,0;PD4000,0,4000,1000\n")
+      == CommandResult { stdout: summary }
+  })
+}
+
 test "neither an earlier pattern nor the drawing is overwritten" with scenarios {
   with_tool(() => {
     write_file("job/R1C1.plt", "an earlier job")
