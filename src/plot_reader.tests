@@ -160,6 +160,47 @@ test "any mix of absolute and relative moves draws just those with the pen down"
   expect read(text).filter(line => not line.is_dot()) == in_steps(expected)
 }
 
+test "wherever a file is cut, it's refused or has only the first lines of the whole drawing" (
+  first: Move,
+  second: Move,
+) {
+  for (comma, ending) in [(",", ";"), (" ", "\r\n"), (",\n", "")] {
+    var whole = "IN"
+    for move in [first, second] {
+      whole.add(if move.is_relative { "PR" } else { "PA" })
+      whole.add("{move.y}{comma}{move.x}.25{ending}")
+      whole.add(if move.is_down { "PD" } else { "PU" })
+      whole.add("10{comma}200{comma}{move.x}{comma}{move.y}{ending}")
+    }
+
+    strokes = read("{whole};").filter(line => not line.is_dot())
+    for size in 0..=whole.size {
+      for padding in ["", " \t", "\u{1a}", "\u{0}\r\n"] {
+        lines = read("{whole[..size]}{padding}") catch _ { continue }
+        kept = lines.filter(line => not line.is_dot())
+        expect kept == strokes.first_items(kept.size)
+      }
+    }
+  }
+}
+
+test "a last move is whole just if a semicolon or a line end comes after it" {
+  name = each("PU", "PD", "PA", "pr")
+  plot = "PD1,2;\n{name}{each("", "3,4", "3,4,", "\n3,\r\n4.")}"
+  for ending in [";", "\r", "\n", " \t;", "\u{1a};", "\n\u{0}", ";\u{1b}.M:", "\u{1b}.M:\n"] {
+    expect read(plot + ending) == read("{plot};SP0;")
+  }
+
+  advice = "if it's whole, add a semicolon to end this {name.upper_ascii()}"
+  for rest in ["", " ", "\t", "\u{1a}", "\u{0}", "\u{0};\n", "\u{1b}.B", "\u{1b}.I81;;17:"] {
+    expect refusal(plot + rest) == "2:1 the file looks cut off: {advice}"
+  }
+}
+
+test "any other last instruction needs no ending" {
+  expect read("PD1,2{each("IN", "DF", "SP0", "PG", "LT", "VS20", "IP0,0,9,9")}") == read("PD1,2;")
+}
+
 type Step = lift | lower | absolute | relative | defaults | initialize | take_pen | put_pen_away
 
 // With so few places, the pen often comes back to one.
