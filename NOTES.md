@@ -11,6 +11,7 @@ None.
 5. The lettering fits my wall, and is never stretched or mirrored.
 6. The pen is never sent outside the paper's margins.
 7. A pattern's folder holds one whole job, and nothing that I already had is overwritten.
+8. A file that ends in the middle of a coordinate never gives a pattern.
 
 ## Other rules
 - Plots are HP-GL at 40 units to the millimetre, with 0,0 at the margins' corner.
@@ -34,6 +35,8 @@ None.
 - Drawing on a second page is refused.
 - Zero bytes may pad a file's end. Anywhere else they're taken for damage, and the file is refused.
 - Sequences for the serial line, such as `ESC.I81;;17:`, are passed over between instructions.
+- A semicolon or a line end doesn't end a file's last move if it comes after a zero byte, where it's
+  padding, or is among a serial sequence's settings.
 - Coordinates are read to six decimal places. They, and all lengths, are limited to HP-GL/2's range
   of 2^30 units.
 - A plot doesn't eject its sheet, since not every plotter knows how.

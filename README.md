@@ -49,6 +49,10 @@ are `LT`, `SC`, `IW` and `RO` where they switch their effect off. Anything else,
 label or a dashed line, is refused with its line and column, so export lettering as outlines made of
 solid, straight lines.
 
+If a file's last instruction is `PU`, `PD`, `PA` or `PR`, a semicolon or a line end has to come after
+its last name or number. Otherwise it's refused as cut off, so add a semicolon if it's whole. That
+can't catch every cut: a file that's cut just after a semicolon or a line end, or in set-up, looks whole.
+
 ## What's proved, and what's tested
 
 The proofs run from the lines that were read to the text of each sheet that's handed over to be

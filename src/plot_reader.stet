@@ -12,13 +12,20 @@ const max_steps = max_units * steps_per_unit
 const digits = ascii_set_where(c => c is '0'..='9')
 const number_start = ascii_set("+-.0123456789")
 const blanks = ascii_set(" \t\r\n")
+const endings = ascii_set(";\r\n")
 const serial_settings = ascii_set("0123456789;")
 
 // Old programs pad a file with NUL or Ctrl-Z.
 const between_instructions = ascii_set("; \t\r\n\u{0}\u{1a}")
 
-// The numbers are in steps, and `offset` is where the instruction starts in the file.
-data Instruction { name: Text, numbers: List<Int>, offset: Size }
+data Instruction {
+  name: Text,
+  numbers: List<Int> = [],  // These are in steps.
+  offset: Size,             // Where it starts in the file.
+  end: Size,                // Where its name or its last number ends.
+}
+
+fn Instruction.is_move(self) -> Bool { @name is "PU" | "PD" | "PA" | "PR" }
 
 type Plotter { pen: Pen, is_relative: Bool = false, is_page_over: Bool = false }
 
@@ -37,10 +44,13 @@ pub fn read(text: Str) -> List<Line> {
   (plot, padding) = text.trim_prefix("\u{feff}").cut('\u{0}')
   var scanner = scan.new(plot)
   var plotter = Plotter { pen: Pen() }
+  var latest: Instruction? = none
   while read_instruction(edit scanner) is some(instruction) {
     plotter.follow(instruction) catch refusal {
       fail scanner.error_at(instruction.offset, "{instruction.name} {refusal.message}")
     }
+
+    latest = instruction
   }
 
   // Zeros with more of the plot after them may stand where a PU was.
@@ -48,7 +58,21 @@ pub fn read(text: Str) -> List<Line> {
     fail scanner.error_at(plot.size, "the file is damaged: it has zero bytes before its end")
   }
 
+  if latest is some(last) and last.is_move() and not has_ending(plot[last.end..]) {
+    advice = "if it's whole, add a semicolon to end this {last.name}"
+    fail scanner.error_at(last.offset, "the file looks cut off: {advice}")
+  }
+
   plotter.pen.ink
+}
+
+// Whether there's a semicolon or a line end in what follows the last instruction. The semicolons
+// in a serial sequence's settings, which run up to its colon, don't count.
+fn has_ending(tail: Str) -> Bool {
+  tail.split('\u{1b}').any(piece => {
+    (_, after_settings) = piece.cut_last(':')
+    (after_settings else piece).find_in(endings) is not none
+  })
 }
 
 fn Plotter.follow(edit self, instruction: Instruction) {
@@ -189,7 +213,9 @@ fn read_instruction(edit scanner: Scanner) -> Instruction? {
   }
 
   name = scanner.text_since(offset).upper_ascii()
-  Instruction { name, numbers: read_numbers(edit scanner), offset }
+  var instruction = Instruction { name, offset, end: scanner.offset() }
+  instruction.read_parameters(edit scanner)
+  instruction
 }
 
 // Also skips sequences such as `ESC.I81;;17:`, which set up the serial line and draw nothing.
@@ -209,16 +235,14 @@ fn skip_to_instruction(edit scanner: Scanner) {
   }
 }
 
-fn read_numbers(edit scanner: Scanner) -> List<Int> {
-  var numbers = List<Int>()
+fn Instruction.read_parameters(edit self, edit scanner: Scanner) {
   scanner.skip_while(blanks)
   while scanner.peek_byte() is some(byte) and number_start.has(byte) {
-    numbers.push(read_number(edit scanner))
+    @numbers.push(read_number(edit scanner))
+    @end = scanner.offset()
     scanner.skip_while(blanks)
     if scanner.eat(",") { scanner.skip_while(blanks) }
   }
-
-  numbers
 }
 
 // Returns the number in steps. Places after the sixth are dropped.

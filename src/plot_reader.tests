@@ -32,11 +32,11 @@ test "a pen that's been put away draws nothing" {
 
 test "the ways to spell one line" {
   text = each("pu1,2pd3,-4", "PU 1 2 ;\r\nPD 3 , -4\r\n", "PU+1+2;;PD3-4,;", "PU1.,2.0PDPA3,\n-4")
-  expect read(text) == in_steps([Line(1, 2, 3, -4)])
+  expect read("{text}SP0") == in_steps([Line(1, 2, 3, -4)])
 }
 
 test "fractions are kept" {
-  expect read("PD.5,-1.23456789") == [Line(0, 0, 500_000, -1_234_567)]
+  expect read("PD.5,-1.23456789;") == [Line(0, 0, 500_000, -1_234_567)]
 }
 
 test "a mistake is reported with its place" {
@@ -50,7 +50,7 @@ test "a mistake is reported with its place" {
 }
 
 test "the pen stays within a plotter's range" {
-  expect refusal("PD1073741824,-1073741824") == "accepted"
+  expect refusal("PD1073741824,-1073741824;") == "accepted"
   expect refusal("PD1073741825,0") == "1:3 this number is beyond a plotter's range"
   expect refusal("PD0,99999999999999999999") == "1:5 this number is beyond a plotter's range"
   expect refusal("PR1073741824,0,1,0") == "1:1 PR moves the pen beyond a plotter's range"
@@ -231,7 +231,7 @@ test "any mix of instructions draws what a plain plotter does, dots included" (
     }
   }
 
-  expect visible(read(text)) == visible(in_steps(expected))
+  expect visible(read("{text};")) == visible(in_steps(expected))
 }
 
 // Leaves out each dot that the next line starts on.
