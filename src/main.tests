@@ -91,6 +91,20 @@ test "a line end will do for a plot's last semicolon" with scenarios {
   })
 }
 
+test "a drawing is solid if its pen is lifted or put away while lines are dashed" with scenarios {
+  with_tool(() => {
+    plot = "IN;LT2,4;PU500,500;SP0;PD900,900;PU0,0;SP1;DF;PD2000,0,2000,1000;LT0;PU0,0;SP0"
+    summary = """
+      Wall:       800 x 400 mm
+      Lettering:  800 x 400 mm
+      Sheets:     6 landscape (portrait would take 6)
+      Layout:     3 rows by 4 columns, with 6 left blank
+
+      """
+    expect run_command("- --width 800mm -o job", input: plot) == CommandResult { stdout: summary }
+  })
+}
+
 test "neither an earlier pattern nor the drawing is overwritten" with scenarios {
   with_tool(() => {
     write_file("job/R1C1.plt", "an earlier job")

@@ -111,6 +111,10 @@ test "the gaps in a dashed or dotted line aren't inked over" {
     == "1:1 LT asks for dashed or dotted lines: export the drawing with solid ones"
 }
 
+test "a dashed line type that nothing is drawn with does no harm" {
+  expect read("LT2;LT;PD10,10;") == in_steps([Line(0, 0, 10, 10)])
+}
+
 test "two pages aren't drawn over each other" {
   expect refusal("PD1,1;PG;PA0,0;PD2,2").starts_with("1:16 PD draws on a second page")
   expect refusal("PD1,1;PG;IN;PD2,2").starts_with("1:13 PD draws on a second page")
