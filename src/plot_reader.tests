@@ -105,6 +105,8 @@ test "of all two-letter instructions, just those that leave the ink alone are pa
   }
 }
 
+const dashed_advice = "draws with dashed or dotted lines: export the drawing with solid ones"
+
 test "the gaps in a dashed or dotted line aren't inked over" {
   // LT0 has a plotter draw only a dot at each point.
   expect refusal("{each("LT0", "LT2,10", "LT-3")};PD100,0,100,100;")
@@ -205,7 +207,18 @@ test "any other last instruction needs no ending" {
   expect read("PD1,2{each("IN", "DF", "SP0", "PG", "LT", "VS20", "IP0,0,9,9")}") == read("PD1,2;")
 }
 
-type Step = lift | lower | absolute | relative | defaults | initialize | take_pen | put_pen_away
+table Step     | text: Str {
+  lift         | "PU"
+  lower        | "PD"
+  absolute     | "PA"
+  relative     | "PR"
+  defaults     | "DF"
+  initialize   | "IN"
+  take_pen     | "SP3"
+  put_pen_away | "SP0"
+  dashed       | "LT2"
+  solid        | "LT"
+}
 
 // With so few places, the pen often comes back to one.
 type Near = Int where -1 <= it <= 1
@@ -214,27 +227,56 @@ data Order { step: Step, points: List<(Near, Near)> }
 test "any mix of instructions draws what a plain plotter does, dots included" (
   orders: List<Order>,
 ) {
+  compare_with_plain_plotter(orders)
+}
+
+test "in any four instructions, just those that leave dashed ink are refused" {
+  var choices = Step.all.map(step => Order { step, points: [] })
+  choices.push(Order { step: :relative, points: [(0, 0)] })
+  choices.push(Order { step: :absolute, points: [(1, 1)] })
+  pairs = choices.flat_map(first => choices.map(second => (first, second)))
+  for (first, second) in pairs {
+    for (third, fourth) in pairs { compare_with_plain_plotter([first, second, third, fourth]) }
+  }
+}
+
+fn compare_with_plain_plotter(orders: [Order]) {
   var text = "", expected = List<Line>()
-  var at = Point(0, 0), is_down = false, has_pen = true, is_relative = false
+  var at = Point(0, 0), is_down = false, has_pen = true, is_relative = false, is_dashed = false
   for Order { step, points } in orders {
-    text.add(["PU", "PD", "PA", "PR", "DF", "IN", "SP3", "SP0"][Int(step)])
+    var instruction = "{step.text}"
+    earlier_lines = expected.size
     if step == :lower and has_pen and not is_down { expected.push(Line { from: at, to: at }) }
     match step {
       :lift | :lower => is_down = step == :lower
       :absolute | :relative | :defaults => is_relative = step == :relative
       :take_pen | :put_pen_away => has_pen = step == :take_pen
       :initialize => (at, is_down, has_pen, is_relative) = (Point(0, 0), false, true, false)
+      :dashed | :solid => is_dashed = step == :dashed
     }
 
-    if step is not :lift | :lower | :absolute | :relative { continue }
-    for (x, y) in points {
-      text.add("{x},{y} ")
-      to = if is_relative { Point(at.x + x, at.y + y) } else { Point(x, y) }
-      if is_down and has_pen { expected.push(Line { from: at, to }) }
-      at = to
+    if step is :defaults | :initialize { is_dashed = false }
+    if step is :lift | :lower | :absolute | :relative {
+      for (x, y) in points {
+        instruction.add("{x},{y} ")
+        to = if is_relative { Point(at.x + x, at.y + y) } else { Point(x, y) }
+        if is_down and has_pen { expected.push(Line { from: at, to }) }
+        at = to
+      }
     }
+
+    if is_dashed and expected.size > earlier_lines {
+      expect refusal("{text}{instruction};") == "1:{text.size + 1} {step.text} {dashed_advice}"
+
+      // Take that advice, so that the rest of the orders are tried too.
+      text.add("LT")
+      is_dashed = false
+    }
+
+    text.add(instruction)
   }
 
+  expect refusal("{text};") == "accepted"
   expect visible(read("{text};")) == visible(in_steps(expected))
 }
 
