@@ -12,6 +12,7 @@ None.
 6. The pen is never sent outside the paper's margins.
 7. A pattern's folder holds one whole job, and nothing that I already had is overwritten.
 8. A file that ends in the middle of a coordinate never gives a pattern.
+9. No line is ever plotted solid that my drawing has dashed.
 
 ## Other rules
 - Plots are HP-GL at 40 units to the millimetre, with 0,0 at the margins' corner.

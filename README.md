@@ -45,9 +45,11 @@ the pattern is saved but its summary can't be printed, it's 101, or 141 for a cl
 The drawing is an HP-GL file, or `-` for standard input. `PU` lifts the pen, `PD` lowers it, and
 `PA` and `PR` choose absolute or relative steps. Each may have x,y pairs to move through. The set-up
 instructions `IN`, `DF`, `SP`, `PG`, `VS`, `FS`, `AS`, `PT`, `PW`, `PS` and `IP` are accepted, and so
-are `LT`, `SC`, `IW` and `RO` where they switch their effect off. Anything else, such as an arc, a
-label or a dashed line, is refused with its line and column, so export lettering as outlines made of
-solid, straight lines.
+are `SC`, `IW` and `RO` where they switch their effect off.
+
+`LT` with numbers makes lines dashed or dotted, until `LT` alone, `IN` or `DF`. An instruction that
+leaves ink meanwhile, even a dot, is refused with its line and column. So is any that isn't named here,
+such as an arc or a label, so export lettering as outlines made of solid, straight lines.
 
 If a file's last instruction is `PU`, `PD`, `PA` or `PR`, a semicolon or a line end has to come after
 its last name or number. Otherwise it's refused as cut off, so add a semicolon if it's whole. That
@@ -62,6 +64,7 @@ Positions are right to the nearest plotter unit (0.025 mm) at each of two steps,
 | What's proved | Where it's claimed |
 |-|-|
 | **Clipping never draws where the pen was lifted.** An instruction that's followed with the pen lifted leaves no ink, and one with the pen down adds just its own lines. A sheet's plot draws only pieces of the enlarged lines, its marks and its name | `Plotter.follow`, `tile`, `sheet_plot.write` |
+| **No dashed line is plotted solid.** While a dashed or dotted line type is in force, an instruction is refused or adds no ink | `Plotter.follow` |
 | **No lettering is missing.** Every place on every line is on some plotted sheet. Each sheet has all of each line that it covers, unless that's a single point on an edge that a neighbor reaches past | `clip`, `tile`, `choose` |
 | **Matching marks on neighboring sheets have identical wall coordinates,** in whole plotter units. Each sheet's plot has a cross at each of its four marks' places | marks.stet, `sheet_plot.write` |
 | **The chosen orientation needs no more nonblank sheets than the other.** Both counts have each nonblank sheet once, and no blank one | `choose` |

@@ -27,7 +27,12 @@ data Instruction {
 
 fn Instruction.is_move(self) -> Bool { @name is "PU" | "PD" | "PA" | "PR" }
 
-type Plotter { pen: Pen, is_relative: Bool = false, is_page_over: Bool = false }
+type Plotter {
+  pen: Pen,
+  is_relative: Bool = false,
+  is_dashed: Bool = false,
+  is_page_over: Bool = false,
+}
 
 // Why an instruction can't be followed, in words that go after its name.
 table Refusal  | message: Str {
@@ -35,7 +40,7 @@ table Refusal  | message: Str {
   unpaired     | "has an x with no y"
   out_of_range | "moves the pen beyond a plotter's range"
   bad_pen      | "takes one pen number"
-  dashed       | "asks for dashed or dotted lines: export the drawing with solid ones"
+  dashed       | "draws with dashed or dotted lines: export the drawing with solid ones"
   second_page  | "draws on a second page: put each sign in its own file"
 }
 
@@ -118,6 +123,17 @@ fn Plotter.follow(edit self, instruction: Instruction) {
     else => old @is_relative
   }
 
+  // Lines are dashed from an LT with numbers until they're made solid again.
+  claim @is_dashed == match instruction.name {
+    "LT" => instruction.numbers.size > 0
+    "IN" | "DF" => false
+    else => old @is_dashed
+  }
+
+  // Nothing that the drawing has dashed is inked, not even a dot.
+  claim if succeeds and old @is_dashed { @pen.ink == old @pen.ink }
+
+  was_lifted = not @pen.is_down
   match instruction.name {
     "PU" => @pen.lift()
     "PD" => @pen.lower()
@@ -126,6 +142,8 @@ fn Plotter.follow(edit self, instruction: Instruction) {
     else => return @set_up(instruction)
   }
 
+  leaves_ink = @pen.is_drawing() and (was_lifted or instruction.numbers.size >= 2)
+  if @is_dashed and leaves_ink { fail Refusal.dashed }
   if @is_page_over and @pen.is_drawing() { fail Refusal.second_page }
   @move_through(instruction.numbers)
 }
@@ -136,20 +154,20 @@ fn Plotter.set_up(edit self, instruction: Instruction) {
       @pen.lift()
       @pen.move_to(Point(0, 0))
       @pen.set_held(true)
-      @is_relative = false
+      @restore_defaults()
     }
     "SP" => match instruction.numbers {
       [] | [0] => @pen.set_held(false)
       [number] if number >= steps_per_unit => @pen.set_held(true)
       else => fail Refusal.bad_pen
     }
-    "DF" => @is_relative = false
+    "DF" => @restore_defaults()
     "PG" => {
       @pen.lift()
       @is_page_over = not @pen.ink.is_empty()
     }
     // A plotter lifts its pen between the dashes of any line type but the plain one.
-    "LT" => if not instruction.numbers.is_empty() { fail Refusal.dashed }
+    "LT" => @is_dashed = not instruction.numbers.is_empty()
     // Speed, force, pen width, paper size and the scaling points don't change where a line goes.
     "VS" | "FS" | "AS" | "PT" | "PW" | "PS" | "IP" => {}
     // Scaling, a window and rotation would, so they're accepted only where they're switched off.
@@ -157,6 +175,11 @@ fn Plotter.set_up(edit self, instruction: Instruction) {
     "RO" if instruction.numbers is [] | [0] => {}
     else => fail Refusal.unsupported
   }
+}
+
+fn Plotter.restore_defaults(edit self) {
+  @is_relative = false
+  @is_dashed = false
 }
 
 spec data Trace { ink: List<Line>, end: Point }

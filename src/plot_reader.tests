@@ -98,6 +98,8 @@ test "of all two-letter instructions, just those that leave the ink alone are pa
       plot = "PD1,2;{name}{numbers};PD3,4;"
       if never_moving_ink.has(name) or (off_without_numbers.has(name) and numbers.is_empty()) {
         expect read(plot) == read("PD1,2,3,4;")
+      } else if name == "LT" {
+        expect refusal(plot) == "1:{10 + numbers.size} PD {dashed_advice}"
       } else if not followed.has(name) {
         expect refusal(plot).first_bytes(6) == "1:7 {name}"
       }
@@ -109,8 +111,9 @@ const dashed_advice = "draws with dashed or dotted lines: export the drawing wit
 
 test "the gaps in a dashed or dotted line aren't inked over" {
   // LT0 has a plotter draw only a dot at each point.
-  expect refusal("{each("LT0", "LT2,10", "LT-3")};PD100,0,100,100;")
-    == "1:1 LT asks for dashed or dotted lines: export the drawing with solid ones"
+  expect refusal("{each("LT0", "LT2,10", "LT-3", "LT2;PG")};\nPD100,0,100,100;")
+    == "2:1 PD {dashed_advice}"
+  expect refusal("IN;PU0,0;PD100,0;LT2;PR0,100;") == "1:22 PR {dashed_advice}"
 }
 
 test "a dashed line type that nothing is drawn with does no harm" {
