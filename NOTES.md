@@ -39,7 +39,8 @@ None.
 - A semicolon or a line end doesn't end a file's last move if it comes after a zero byte, where it's
   padding, or is among a serial sequence's settings.
 - Coordinates are read to six decimal places. They, and all lengths, are limited to HP-GL/2's range
-  of 2^30 units.
+  of 2^30 units. So are a plot's other numbers, except those of `WU`, `NP`, `LA`, `PC`, `QL`, `MT`,
+  `TR`, `EC` and `OE`.
 - A plot doesn't eject its sheet, since not every plotter knows how.
 - The folder that's to hold `--out` has to exist, and `--out` can't be `.` or a link. An empty folder
   is replaced, so a terminal that's inside it has to enter it again to see the pattern.

@@ -44,8 +44,9 @@ the pattern is saved but its summary can't be printed, it's 101, or 141 for a cl
 
 The drawing is an HP-GL file, or `-` for standard input. `PU` lifts the pen, `PD` lowers it, and
 `PA` and `PR` choose absolute or relative steps. Each may have x,y pairs to move through. The set-up
-instructions `IN`, `DF`, `SP`, `PG`, `VS`, `FS`, `AS`, `PT`, `PW`, `PS` and `IP` are accepted, and so
-are `SC`, `IW` and `RO` where they switch their effect off.
+instructions `IN`, `DF`, `SP`, `PG`, `VS`, `FS`, `AS`, `PT`, `PW`, `PS`, `IP`, `WU`, `NP`, `LA`,
+`PC`, `QL`, `MT`, `TR`, `EC` and `OE` are accepted, and so are `SC`, `IW` and `RO` where they switch
+their effect off.
 
 `LT` with numbers makes lines dashed or dotted, until `LT` alone, `IN` or `DF`. An instruction that
 leaves ink meanwhile, even a dot, is refused with its line and column. So is any that isn't named here,

@@ -27,6 +27,12 @@ data Instruction {
 
 fn Instruction.is_move(self) -> Bool { @name is "PU" | "PD" | "PA" | "PR" }
 
+// These are about a line's width, ends, color, quality or transparency, the kind of paper, its
+// cutter, or a report of errors.
+fn Instruction.is_ignored(self) -> Bool {
+  @name is "WU" | "NP" | "LA" | "PC" | "QL" | "MT" | "TR" | "EC" | "OE"
+}
+
 type Plotter {
   pen: Pen,
   is_relative: Bool = false,
@@ -173,7 +179,7 @@ fn Plotter.set_up(edit self, instruction: Instruction) {
     // Scaling, a window and rotation would, so they're accepted only where they're switched off.
     "SC" | "IW" if instruction.numbers.is_empty() => {}
     "RO" if instruction.numbers is [] | [0] => {}
-    else => fail Refusal.unsupported
+    else => if not instruction.is_ignored() { fail Refusal.unsupported }
   }
 }
 
@@ -261,15 +267,21 @@ fn skip_to_instruction(edit scanner: Scanner) {
 fn Instruction.read_parameters(edit self, edit scanner: Scanner) {
   scanner.skip_while(blanks)
   while scanner.peek_byte() is some(byte) and number_start.has(byte) {
-    @numbers.push(read_number(edit scanner))
+    offset = scanner.offset()
+    if read_number(edit scanner) is some(steps) {
+      @numbers.push(steps)
+    } else if not @is_ignored() {
+      fail scanner.error_at(offset, "this number is beyond a plotter's range")
+    }
+
     @end = scanner.offset()
     scanner.skip_while(blanks)
     if scanner.eat(",") { scanner.skip_while(blanks) }
   }
 }
 
-// Returns the number in steps. Places after the sixth are dropped.
-fn read_number(edit scanner: Scanner) -> Int {
+// Returns the number in steps, or none if it's out of range. Places after the sixth are dropped.
+fn read_number(edit scanner: Scanner) -> Int? {
   offset = scanner.offset()
   is_negative = not scanner.eat("+") and scanner.eat("-")
   whole = scanner.eat_while(digits)
@@ -283,5 +295,5 @@ fn read_number(edit scanner: Scanner) -> Int {
     return if is_negative { -steps } else { steps }
   }
 
-  fail scanner.error_at(offset, "this number is beyond a plotter's range")
+  none
 }

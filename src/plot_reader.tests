@@ -53,7 +53,13 @@ test "the pen stays within a plotter's range" {
   expect refusal("PD1073741824,-1073741824;") == "accepted"
   expect refusal("PD1073741825,0") == "1:3 this number is beyond a plotter's range"
   expect refusal("PD0,99999999999999999999") == "1:5 this number is beyond a plotter's range"
+  expect refusal("VS1073741825") == "1:3 this number is beyond a plotter's range"
   expect refusal("PR1073741824,0,1,0") == "1:1 PR moves the pen beyond a plotter's range"
+}
+
+test "set-up that's passed over with any numbers may have ones beyond that range" {
+  name = each("WU", "NP", "LA", "PC", "QL", "MT", "TR", "EC", "oe")
+  expect read("PD1,2;{name}-.5,1073741825,99999999999999999999") == read("PD1,2;")
 }
 
 const exported = "\u{feff}\u{1b}.(;\u{1b}.I81;;17:IN;IP0,0,9,9;SC;RO0;VS20;LT;PG;SP1;PR;DF;"
@@ -87,7 +93,11 @@ test "an instruction that would change the drawing is never skipped" {
 
 // What HP-GL's instructions do, as far as is known here. Any other may change where the ink goes.
 const followed = ["PU", "PD", "PA", "PR", "IN", "DF", "SP", "PG"]
-const never_moving_ink = ["VS", "FS", "AS", "PT", "PW", "PS", "IP"]
+
+const never_moving_ink = [
+  "VS", "FS", "AS", "PT", "PW", "PS", "IP", "WU", "NP", "LA", "PC", "QL", "MT", "TR", "EC", "OE",
+]
+
 const off_without_numbers = ["LT", "SC", "IW", "RO"]
 
 test "of all two-letter instructions, just those that leave the ink alone are passed over" {
