@@ -13,6 +13,8 @@ None.
 7. A pattern's folder holds one whole job, and nothing that I already had is overwritten.
 8. A file that ends in the middle of a coordinate never gives a pattern.
 9. No line is ever plotted solid that my drawing has dashed.
+10. Putting a comment, or set-up that's passed over, between any two instructions changes no file of
+    the pattern.
 
 ## Other rules
 - Plots are HP-GL at 40 units to the millimetre, with 0,0 at the margins' corner.
@@ -34,7 +36,8 @@ None.
   leaves it lifted or lowered as it was.
 - Pen widths are dropped.
 - Drawing on a second page is refused.
-- Zero bytes may pad a file's end. Anywhere else they're taken for damage, and the file is refused.
+- Zero bytes may pad a file's end. Anywhere else, even in a text, they're taken for damage, and the
+  file is refused.
 - Sequences for the serial line, such as `ESC.I81;;17:`, are passed over between instructions.
 - A semicolon or a line end doesn't end a file's last move if it comes after a zero byte, where it's
   padding, or is among a serial sequence's settings.

@@ -48,6 +48,10 @@ instructions `IN`, `DF`, `SP`, `PG`, `VS`, `FS`, `AS`, `PT`, `PW`, `PS`, `IP`, `
 `PC`, `QL`, `MT`, `TR`, `EC` and `OE` are accepted, and so are `SC`, `IW` and `RO` where they switch
 their effect off.
 
+`CO` is a comment, and is passed over. It may have texts in double quotes among its numbers. A text runs
+over semicolons and line ends, and two quotes together stand for one. One that's never closed is
+refused as cut off.
+
 `LT` with numbers makes lines dashed or dotted, until `LT` alone, `IN` or `DF`. An instruction that
 leaves ink meanwhile, even a dot, is refused with its line and column. So is any that isn't named here,
 such as an arc or a label, so export lettering as outlines made of solid, straight lines.

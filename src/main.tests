@@ -77,6 +77,14 @@ test "a plot that's cut off in a coordinate gives no pattern" with scenarios {
   })
 }
 
+test "a plot that's cut off in a comment gives no pattern" with scenarios {
+  with_tool(() => {
+    plot = "IN;PU0,0;PD100,100;CO\"the border;PU0,100;PD100,0;\n"
+    expect run_command("- --width 1m -o job", input: plot)
+      == refused(1, "-:1:20: the file looks cut off: CO's text is never closed")
+  })
+}
+
 test "a line end will do for a plot's last semicolon" with scenarios {
   with_tool(() => {
     summary = """

@@ -9,6 +9,7 @@ pub const steps_per_unit = 1_000_000
 const max_units = 1 << 30  // This is the range of a number in HP-GL/2.
 const max_steps = max_units * steps_per_unit
 
+const quote = "\""
 const digits = ascii_set_where(c => c is '0'..='9')
 const number_start = ascii_set("+-.0123456789")
 const blanks = ascii_set(" \t\r\n")
@@ -22,15 +23,16 @@ data Instruction {
   name: Text,
   numbers: List<Int> = [],  // These are in steps.
   offset: Size,             // Where it starts in the file.
-  end: Size,                // Where its name or its last number ends.
+  end: Size,                // Where its name or its last parameter ends.
+  has_unclosed_text: Bool = false,
 }
 
 fn Instruction.is_move(self) -> Bool { @name is "PU" | "PD" | "PA" | "PR" }
 
-// These are about a line's width, ends, color, quality or transparency, the kind of paper, its
-// cutter, or a report of errors.
+// CO is a comment. The others are about a line's width, ends, color, quality or transparency, the
+// kind of paper, its cutter, or a report of errors.
 fn Instruction.is_ignored(self) -> Bool {
-  @name is "WU" | "NP" | "LA" | "PC" | "QL" | "MT" | "TR" | "EC" | "OE"
+  @name is "CO" | "WU" | "NP" | "LA" | "PC" | "QL" | "MT" | "TR" | "EC" | "OE"
 }
 
 type Plotter {
@@ -67,6 +69,10 @@ pub fn read(text: Str) -> List<Line> {
   // Zeros with more of the plot after them may stand where a PU was.
   if padding is some(rest) and rest.skip(0, between_instructions) < rest.size {
     fail scanner.error_at(plot.size, "the file is damaged: it has zero bytes before its end")
+  }
+
+  if latest is some(last) and last.has_unclosed_text {
+    fail scanner.error_at(last.offset, "the file looks cut off: {last.name}'s text is never closed")
   }
 
   if latest is some(last) and last.is_move() and not has_ending(plot[last.end..]) {
@@ -266,17 +272,29 @@ fn skip_to_instruction(edit scanner: Scanner) {
 
 fn Instruction.read_parameters(edit self, edit scanner: Scanner) {
   scanner.skip_while(blanks)
-  while scanner.peek_byte() is some(byte) and number_start.has(byte) {
-    offset = scanner.offset()
-    if read_number(edit scanner) is some(steps) {
-      @numbers.push(steps)
-    } else if not @is_ignored() {
-      fail scanner.error_at(offset, "this number is beyond a plotter's range")
+  while scanner.peek_byte() is some(byte) {
+    if number_start.has(byte) {
+      @add_number(edit scanner)
+    } else if @name == "CO" and scanner.eat(quote) {
+      // A text isn't kept, so two quotes together can be read as ending one and starting another.
+      _ = scanner.eat_until_text(quote)
+      @has_unclosed_text = not scanner.eat(quote)
+    } else {
+      return
     }
 
     @end = scanner.offset()
     scanner.skip_while(blanks)
     if scanner.eat(",") { scanner.skip_while(blanks) }
+  }
+}
+
+fn Instruction.add_number(edit self, edit scanner: Scanner) {
+  offset = scanner.offset()
+  if read_number(edit scanner) is some(steps) {
+    @numbers.push(steps)
+  } else if not @is_ignored() {
+    fail scanner.error_at(offset, "this number is beyond a plotter's range")
   }
 }
 

@@ -63,6 +63,7 @@ test "set-up that's passed over with any numbers may have ones beyond that range
 }
 
 const exported = "\u{feff}\u{1b}.(;\u{1b}.I81;;17:IN;IP0,0,9,9;SC;RO0;VS20;LT;PG;SP1;PR;DF;"
+  + `WU0;CO"a ""b"";",1;`
   + "PU1,2;PD3,4;PU;SP0;PG;\u{1b}.Z\u{1a}\u{0}"
 
 test "what a drawing program puts around its lines is passed over" {
@@ -96,6 +97,7 @@ const followed = ["PU", "PD", "PA", "PR", "IN", "DF", "SP", "PG"]
 
 const never_moving_ink = [
   "VS", "FS", "AS", "PT", "PW", "PS", "IP", "WU", "NP", "LA", "PC", "QL", "MT", "TR", "EC", "OE",
+  "CO",
 ]
 
 const off_without_numbers = ["LT", "SC", "IW", "RO"]
@@ -113,6 +115,53 @@ test "of all two-letter instructions, just those that leave the ink alone are pa
       } else if not followed.has(name) {
         expect refusal(plot).first_bytes(6) == "1:7 {name}"
       }
+    }
+  }
+}
+
+test "nothing in a text is an instruction" {
+  parameters = each(
+    `"PD9,9;"`,
+    " \"PU;\r\nCI9\u{1b}.B5\"",
+    `1,"Chop ""PD9,9;"" bar",5,1`,
+    `"","""" "Ɔdɔ"99999999999999999999`,
+  )
+  expect read("PD1,2;CO{parameters}{each("", ";")}PA3,4;") == read("PD1,2,3,4;")
+  expect read("PD1,2;co{parameters}") == read("PD1,2;")
+}
+
+test "a text that's never closed is cut off" {
+  text = each(`"`, "\"the border;PU0,100;PD100,0;\n", `"a""`, `"a",1,"b`, "\"a\u{0}\u{0}")
+  expect refusal("PD1,2;CO{text}") == "1:7 the file looks cut off: CO's text is never closed"
+}
+
+test "a zero byte in a text is damage" {
+  expect refusal("PD1,2;CO\"a\u{0}{each("\"", "b\";PD3,4;", "b")}")
+    == "1:11 the file is damaged: it has zero bytes before its end"
+}
+
+test "no other instruction may have a text" {
+  for first in "ABCDEFGHIJKLMNOPQRSTUVWXYZ".chars {
+    for second in "ABCDEFGHIJKLMNOPQRSTUVWXYZ".chars {
+      name = "{first}{second}"
+      expect (refusal("{name}\"a\";PD1,2;") == "accepted") == (name is "CO")
+    }
+  }
+}
+
+const every_state = "IN PU1,2 PD PR3,4 LT2 PD SP0 PD1,1 SP1 DF PA5,6 PR PU1,0 PD PU PG PA1,1 SP"
+
+test "a comment, or set-up that's passed over, changes nothing between any two instructions" (
+  remark: Text,
+  number: i32,
+) {
+  plain = read(every_state)
+  var extras = never_moving_ink.map(name => "{name}{number / 2},1")
+  extras.push("CO\"{remark.replace(`"`, `""`).replace("\u{0}", "")}\"")
+  for at, byte in every_state.bytes {
+    if byte != ' ' { continue }
+    for extra in extras {
+      expect read("{every_state[..at]}{extra}{every_state[at + 1..]}") == plain
     }
   }
 }

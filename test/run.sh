@@ -30,6 +30,11 @@ diff -r job empty
 expect_exit 0 "$PROGRAM" - --width=400mm --out=piped < l.plt
 diff -r job piped
 
+# So does one with set-up and a comment, even if that's in Latin-1.
+printf 'IN;WU0;SP1;PU0,300;PD0,0;CO"PU; caf\351";PR400,0;PU;' > comment.plt
+expect_exit 0 "$PROGRAM" comment.plt --width 40cm --out comment
+diff -r job comment
+
 expect_exit 3 "$PROGRAM" l.plt --width 2m --out job
 expect_text err 'new or empty folder'
 diff -r job piped
