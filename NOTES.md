@@ -31,7 +31,7 @@ None.
   left to the neighbor that reaches past that edge. Marks and a name don't make a sheet nonblank.
 - Every sheet has all four marks, even beside a blank one. They're 10 mm across, or as wide as the
   overlap if that's less.
-- All the drawing's pens become pen 1. After `SP0`, nothing is drawn until the next pen or `IN`.
+- All the drawing's pens become pen 1. After `SP0`, nothing is drawn until the next pen, `IN` or `BP`.
 - `IN` lifts the pen and returns it to 0,0, in absolute steps. `PG` lifts it where it is, and `SP`
   leaves it lifted or lowered as it was.
 - Pen widths are dropped.
@@ -43,7 +43,7 @@ None.
   padding, or is among a serial sequence's settings.
 - Coordinates are read to six decimal places. They, and all lengths, are limited to HP-GL/2's range
   of 2^30 units. So are a plot's other numbers, except those of `WU`, `NP`, `LA`, `PC`, `QL`, `MT`,
-  `TR`, `EC` and `OE`.
+  `TR`, `EC`, `OE`, `CO` and `BP`.
 - A plot doesn't eject its sheet, since not every plotter knows how.
 - The folder that's to hold `--out` has to exist, and `--out` can't be `.` or a link. An empty folder
   is replaced, so a terminal that's inside it has to enter it again to see the pattern.

@@ -46,15 +46,15 @@ The drawing is an HP-GL file, or `-` for standard input. `PU` lifts the pen, `PD
 `PA` and `PR` choose absolute or relative steps. Each may have x,y pairs to move through. The set-up
 instructions `IN`, `DF`, `SP`, `PG`, `VS`, `FS`, `AS`, `PT`, `PW`, `PS`, `IP`, `WU`, `NP`, `LA`,
 `PC`, `QL`, `MT`, `TR`, `EC` and `OE` are accepted, and so are `SC`, `IW` and `RO` where they switch
-their effect off.
+their effect off. `BP` does what `PG` and then `IN` do.
 
-`CO` is a comment, and is passed over. It may have texts in double quotes among its numbers. A text runs
-over semicolons and line ends, and two quotes together stand for one. One that's never closed is
-refused as cut off.
+`CO` is a comment, and is passed over. It and `BP` may have texts in double quotes among their numbers.
+A text runs over semicolons and line ends, and two quotes together stand for one. A text that's never
+closed is refused as cut off.
 
-`LT` with numbers makes lines dashed or dotted, until `LT` alone, `IN` or `DF`. An instruction that
-leaves ink meanwhile, even a dot, is refused with its line and column. So is any that isn't named here,
-such as an arc or a label, so export lettering as outlines made of solid, straight lines.
+`LT` with numbers makes lines dashed or dotted, until `LT` alone, `IN`, `DF` or `BP`. An instruction
+that leaves ink meanwhile, even a dot, is refused with its line and column. So is any that isn't named
+here, such as an arc or a label, so export lettering as outlines made of solid, straight lines.
 
 If a file's last instruction is `PU`, `PD`, `PA` or `PR`, a semicolon or a line end has to come after
 its last name or number. Otherwise it's refused as cut off, so add a semicolon if it's whole. That
@@ -78,8 +78,9 @@ Positions are right to the nearest plotter unit (0.025 mm) at each of two steps,
 | A run that succeeds has handed over every sheet's plot under its own name, and a file for each of the three maps. It saves one folder, and never asks to replace one that has files in it | main.stet |
 
 Only tested:
-- **Reading text:** splitting a plot file into instructions and numbers and following each in turn,
-  which files are accepted or refused, and the options' lengths and paper sizes.
+- **Reading text:** splitting a plot file into instructions, numbers and texts and following each in
+  turn, which files are accepted or refused, and the options' lengths and paper sizes. That includes
+  refusing a file that's cut off, and that a comment or set-up that's passed over changes nothing.
 - **The assembly map.** The saved sheets of generated drawings are hung by their marks where map.txt
   says, and compared with the drawing. Then map.plt and map.svg are compared with those sheets: the
   lettering, and each sheet's corners and name.

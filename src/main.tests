@@ -113,6 +113,22 @@ test "a drawing is solid if its pen is lifted or put away while lines are dashed
   })
 }
 
+test "an export with a title, harmless set-up and a comment is plotted" with scenarios {
+  with_tool(() => {
+    plot = `BP1,"Chop ""PD9,9;"" bar",5,1;WU0;NP8;LA1,4,2,4;PC1,255,0,0;QL50;MT1;TR0;SP1;`
+      + "PU0,0;PD3000,0;CO \"PU;\nPD9000,9000;\";PA3000,1000,0,1000,0,0;PU;SP0;EC;PG1;EC1;OE"
+    summary = """
+      Wall:       1500 x 600 mm
+      Lettering:  1500 x 500 mm
+      Sheets:     14 landscape (portrait would take 20)
+      Layout:     3 rows by 6 columns, with 4 left blank
+
+      """
+    expect run_command("- --width 1500mm --height 600mm -o job", input: plot)
+      == CommandResult { stdout: summary }
+  })
+}
+
 test "neither an earlier pattern nor the drawing is overwritten" with scenarios {
   with_tool(() => {
     write_file("job/R1C1.plt", "an earlier job")

@@ -96,7 +96,7 @@ fn Plotter.follow(edit self, instruction: Instruction) {
   // Only PD lowers the pen, and PU always lifts it.
   claim @pen.is_down == match instruction.name {
     "PD" => true
-    "PU" | "IN" | "PG" => false
+    "PU" | "IN" | "PG" | "BP" => false
     else => old @pen.is_down
   }
 
@@ -115,35 +115,41 @@ fn Plotter.follow(edit self, instruction: Instruction) {
     @pen.at == path.end and (not @pen.is_down or not @pen.is_held or @pen.ink == path.ink)
   }
 
-  // Nothing else moves the pen, except that IN sends it home.
+  // Nothing else moves the pen, except that IN and BP send it home.
   claim if instruction.name is not "PU" | "PD" | "PA" | "PR" {
-    @pen.at == if instruction.name == "IN" { Point(0, 0) } else { old @pen.at }
+    @pen.at == if instruction.name is "IN" | "BP" { Point(0, 0) } else { old @pen.at }
   }
 
-  // Only SP puts the pen away, and only SP or IN takes one.
+  // Only SP puts the pen away, and only SP, IN or BP takes one.
   claim if succeeds {
     @pen.is_held == match instruction.name {
       "SP" => instruction.numbers is not [] | [0]
-      "IN" => true
+      "IN" | "BP" => true
       else => old @pen.is_held
     }
   }
 
   claim @is_relative == match instruction.name {
     "PR" => true
-    "PA" | "IN" | "DF" => false
+    "PA" | "IN" | "DF" | "BP" => false
     else => old @is_relative
   }
 
   // Lines are dashed from an LT with numbers until they're made solid again.
   claim @is_dashed == match instruction.name {
     "LT" => instruction.numbers.size > 0
-    "IN" | "DF" => false
+    "IN" | "DF" | "BP" => false
     else => old @is_dashed
   }
 
   // Nothing that the drawing has dashed is inked, not even a dot.
   claim if succeeds and old @is_dashed { @pen.ink == old @pen.ink }
+
+  // PG and BP end the page, unless it's still blank.
+  claim @is_page_over == match instruction.name {
+    "PG" | "BP" => @pen.ink.size > 0
+    else => old @is_page_over
+  }
 
   was_lifted = not @pen.is_down
   match instruction.name {
@@ -162,21 +168,17 @@ fn Plotter.follow(edit self, instruction: Instruction) {
 
 fn Plotter.set_up(edit self, instruction: Instruction) {
   match instruction.name {
-    "IN" => {
-      @pen.lift()
-      @pen.move_to(Point(0, 0))
-      @pen.set_held(true)
-      @restore_defaults()
-    }
+    "IN" => @initialize()
     "SP" => match instruction.numbers {
       [] | [0] => @pen.set_held(false)
       [number] if number >= steps_per_unit => @pen.set_held(true)
       else => fail Refusal.bad_pen
     }
     "DF" => @restore_defaults()
-    "PG" => {
-      @pen.lift()
-      @is_page_over = not @pen.ink.is_empty()
+    "PG" => @end_page()
+    "BP" => {
+      @end_page()
+      @initialize()
     }
     // A plotter lifts its pen between the dashes of any line type but the plain one.
     "LT" => @is_dashed = not instruction.numbers.is_empty()
@@ -187,6 +189,18 @@ fn Plotter.set_up(edit self, instruction: Instruction) {
     "RO" if instruction.numbers is [] | [0] => {}
     else => if not instruction.is_ignored() { fail Refusal.unsupported }
   }
+}
+
+fn Plotter.end_page(edit self) {
+  @pen.lift()
+  @is_page_over = not @pen.ink.is_empty()
+}
+
+fn Plotter.initialize(edit self) {
+  @pen.lift()
+  @pen.move_to(Point(0, 0))
+  @pen.set_held(true)
+  @restore_defaults()
 }
 
 fn Plotter.restore_defaults(edit self) {
@@ -275,7 +289,7 @@ fn Instruction.read_parameters(edit self, edit scanner: Scanner) {
   while scanner.peek_byte() is some(byte) {
     if number_start.has(byte) {
       @add_number(edit scanner)
-    } else if @name == "CO" and scanner.eat(quote) {
+    } else if @name is "CO" | "BP" and scanner.eat(quote) {
       // A text isn't kept, so two quotes together can be read as ending one and starting another.
       _ = scanner.eat_until_text(quote)
       @has_unclosed_text = not scanner.eat(quote)
@@ -293,7 +307,7 @@ fn Instruction.add_number(edit self, edit scanner: Scanner) {
   offset = scanner.offset()
   if read_number(edit scanner) is some(steps) {
     @numbers.push(steps)
-  } else if not @is_ignored() {
+  } else if not @is_ignored() and @name != "BP" {
     fail scanner.error_at(offset, "this number is beyond a plotter's range")
   }
 }

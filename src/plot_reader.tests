@@ -93,7 +93,7 @@ test "an instruction that would change the drawing is never skipped" {
 }
 
 // What HP-GL's instructions do, as far as is known here. Any other may change where the ink goes.
-const followed = ["PU", "PD", "PA", "PR", "IN", "DF", "SP", "PG"]
+const followed = ["PU", "PD", "PA", "PR", "IN", "DF", "SP", "PG", "BP"]
 
 const never_moving_ink = [
   "VS", "FS", "AS", "PT", "PW", "PS", "IP", "WU", "NP", "LA", "PC", "QL", "MT", "TR", "EC", "OE",
@@ -128,15 +128,18 @@ test "nothing in a text is an instruction" {
   )
   expect read("PD1,2;CO{parameters}{each("", ";")}PA3,4;") == read("PD1,2,3,4;")
   expect read("PD1,2;co{parameters}") == read("PD1,2;")
+  expect read("BP{parameters}PD1,2;bp{parameters}") == read("PD1,2;")
 }
 
 test "a text that's never closed is cut off" {
   text = each(`"`, "\"the border;PU0,100;PD100,0;\n", `"a""`, `"a",1,"b`, "\"a\u{0}\u{0}")
-  expect refusal("PD1,2;CO{text}") == "1:7 the file looks cut off: CO's text is never closed"
+  name = each("CO", "BP")
+  expect refusal("PD1,2;{name}{text}")
+    == "1:7 the file looks cut off: {name}'s text is never closed"
 }
 
 test "a zero byte in a text is damage" {
-  expect refusal("PD1,2;CO\"a\u{0}{each("\"", "b\";PD3,4;", "b")}")
+  expect refusal("PD1,2;{each("CO", "BP")}\"a\u{0}{each("\"", "b\";PD3,4;", "b")}")
     == "1:11 the file is damaged: it has zero bytes before its end"
 }
 
@@ -144,7 +147,7 @@ test "no other instruction may have a text" {
   for first in "ABCDEFGHIJKLMNOPQRSTUVWXYZ".chars {
     for second in "ABCDEFGHIJKLMNOPQRSTUVWXYZ".chars {
       name = "{first}{second}"
-      expect (refusal("{name}\"a\";PD1,2;") == "accepted") == (name is "CO")
+      expect (refusal("{name}\"a\";PD1,2;") == "accepted") == (name is "CO" | "BP")
     }
   }
 }
@@ -166,6 +169,15 @@ test "a comment, or set-up that's passed over, changes nothing between any two i
   }
 }
 
+test "wherever BP comes, it does what PG and then IN do" (before: List<Step>, after: List<Step>) {
+  start = "PU7,8;" + before.map(step => step.text).join(";")
+  rest = after.map(step => step.text).join(";") + "PD1,2,3,4;"
+  expect refusal("{start}BP5,1;{rest}") == refusal("{start}PG;IN;{rest}")
+  if refusal("{start}PG;IN;{rest}") == "accepted" {
+    expect read("{start}BP5,1;{rest}") == read("{start}PG;IN;{rest}")
+  }
+}
+
 const dashed_advice = "draws with dashed or dotted lines: export the drawing with solid ones"
 
 test "the gaps in a dashed or dotted line aren't inked over" {
@@ -176,12 +188,13 @@ test "the gaps in a dashed or dotted line aren't inked over" {
 }
 
 test "a dashed line type that nothing is drawn with does no harm" {
-  expect read("LT2;LT;PD10,10;") == in_steps([Line(0, 0, 10, 10)])
+  expect read("LT2;{each("LT", "IN", "DF", "BP")};PD10,10;") == in_steps([Line(0, 0, 10, 10)])
 }
 
 test "two pages aren't drawn over each other" {
   expect refusal("PD1,1;PG;PA0,0;PD2,2").starts_with("1:16 PD draws on a second page")
   expect refusal("PD1,1;PG;IN;PD2,2").starts_with("1:13 PD draws on a second page")
+  expect refusal("BP;PU0,0;PD100,100;BP;PD50,0;").starts_with("1:23 PD draws on a second page")
   expect refusal("PD1,1;PG;SP0;PD;SP1;PA2,2").starts_with("1:21 PA draws on a second page")
 }
 
