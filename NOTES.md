@@ -26,7 +26,8 @@ None.
 - Sheets are laid from the lettering's bottom left corner. The grid isn't slid about to save paper.
 - The top row and the right column may overhang the wall, and so may their outer marks.
 - The drawing's size is that of its ink. Moves with the pen lifted don't count.
-- A pen that's lowered and lifted in one place leaves a dot, which is ink.
+- A pen that's lowered and lifted in one place leaves a dot, which is ink. A bare `PD`, `PA` or `PR`
+  leaves none if the pen is already down, so it's accepted while lines are dashed.
 - A line or a dot that only touches a sheet at one point of its edge, to the nearest plotter unit, is
   left to the neighbor that reaches past that edge. Marks and a name don't make a sheet nonblank.
 - Every sheet has all four marks, even beside a blank one. They're 10 mm across, or as wide as the
