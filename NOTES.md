@@ -15,6 +15,10 @@ None.
 9. No line is ever plotted solid that my drawing has dashed.
 10. Putting a comment, or set-up that's passed over, between any two instructions changes no file of
     the pattern.
+11. With `--join`, every sheet that's plotted is in hang.txt once, and is either measured or has two
+    marks in common with the earlier sheet that its line names. With `--join all`, only the first is
+    measured.
+12. `--join` never changes the orientation, or a byte of a nonblank sheet's plot.
 
 ## Other rules
 - Plots are HP-GL at 40 units to the millimetre, with 0,0 at the margins' corner.
@@ -32,6 +36,14 @@ None.
   left to the neighbor that reaches past that edge. Marks and a name don't make a sheet nonblank.
 - Every sheet has all four marks, even beside a blank one. They're 10 mm across, or as wide as the
   overlap if that's less.
+- `--join` takes digits alone, or `all` in small letters. `007` is 7, and `+7` is refused.
+- The next sheet to hang is the unhung nonblank one that's nearest to a hung sheet or link, in rows
+  apart plus columns apart. A tie goes to the earliest unhung sheet, and then to the earliest hung
+  one: the lowest, and then the furthest left.
+- Links go from the hung sheet along its row, and then up or down. If that takes more than `--join`
+  allows, or nothing is hung yet, the earliest of all the unhung nonblank sheets is measured instead.
+- A link is written like any other sheet, so its plot selects pen 1, and draws nothing with it, before
+  the mark pen. It's neither nonblank nor "left blank".
 - All the drawing's pens become pen 1. After `SP0`, nothing is drawn until the next pen, `IN` or `BP`.
 - `IN` lifts the pen and returns it to 0,0, in absolute steps. `PG` lifts it where it is, and `SP`
   leaves it lifted or lowered as it was.
@@ -46,7 +58,7 @@ None.
   of 2^30 units. So are a plot's other numbers, except those of `WU`, `NP`, `LA`, `PC`, `QL`, `MT`,
   `TR`, `EC`, `OE`, `CO` and `BP`.
 - A plot doesn't eject its sheet, since not every plotter knows how.
-- The folder that's to hold `--out` has to exist, and `--out` can't be `.` or a link. An empty folder
-  is replaced, so a terminal that's inside it has to enter it again to see the pattern.
+- The folder that's to hold `--out` has to exist, and `--out` can't be `.` or a symbolic link. An empty
+  folder is replaced, so a terminal that's inside it has to enter it again to see the pattern.
 - A run that's killed while saving leaves .partial-tree-of-NAME beside `--out`, until the next run
   with that name.
