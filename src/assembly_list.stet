@@ -18,8 +18,7 @@ const directions = """
 const headings: List<Text> = ["Sheet", "Left", "Right", "Bottom", "Top", "Across", "Up"]
 
 pub fn write(job: Job) -> Text {
-  tiling = job.choice.chosen
-  rows = [headings] + tiling.sheets.map(sheet => row(tiling.grid, sheet.cell))
+  rows = [headings] + job.plotted_cells().map(cell => row(job.choice.chosen.grid, cell))
   positions = unicode.format_table(rows, [:left, :right, :right, :right, :right, :right, :right])
   "{job.summary()}\n\n{directions}\n\n{positions}"
 }

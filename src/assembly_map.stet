@@ -55,10 +55,10 @@ fn svg_path(lines: [Line]) -> Text {
 fn picture(job: Job) -> Picture {
   tiling = job.choice.chosen
   var lettering = List<Line>(), guides = outline(job.wall)
-  for sheet in tiling.sheets {
-    frame = marks.frame(tiling.grid, sheet.cell)
-    name = font.draw([sheet.cell.row_name(), sheet.cell.column_name()])
-    lettering.extend(sheet.lines)
+  for sheet in tiling.sheets { lettering.extend(sheet.lines) }
+  for cell in job.plotted_cells() {
+    frame = marks.frame(tiling.grid, cell)
+    name = font.draw([cell.row_name(), cell.column_name()])
     guides.append(corners(frame))
     guides.append(scale.fit(name, middle_third(frame)))
   }

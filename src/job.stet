@@ -1,6 +1,7 @@
 // Plans a job from a drawing and the painter's measurements.
 import ./geometry { Line, Rect }
-import ./grid { PlotArea }
+import ./grid { Cell, PlotArea }
+import ./hanging { LinkLimit, Step }
 import ./measure { Length, Paper, Units, in_mm, units_per_mm }
 import ./scale { is_fitted }
 import ./tiling { Choice, shows_all, shows_only }
@@ -19,8 +20,9 @@ pub table Problem | message: Str {
   too_wide        | "the drawing is too flat to fill that --height: give a --width"
 }
 
-// The wall's bottom left corner is 0,0, and it's measured in plotter units.
-pub data Job { wall: Rect, choice: Choice }
+// The wall's bottom left corner is 0,0, and it's measured in plotter units. Only a job that has
+// been joined has an order to hang it in.
+pub data Job { wall: Rect, choice: Choice, order: List<Step>? = none }
 
 pub fn plot_area(paper: Paper, margin: Length, overlap: Length) -> PlotArea {
   claim if succeeds { result.width + 2 * margin.units == paper.width.units }
@@ -91,19 +93,36 @@ fn in_proportion(side: Units?, numerator: Int, denominator: Int) -> Units? {
   Units.of(try length.mul_div(numerator, denominator, :ceiling))
 }
 
+pub fn Job.join(edit self, limit: LinkLimit) { @order = hanging.order(@nonblank_cells(), limit) }
+
+fn Job.nonblank_cells(self) -> List<Cell> { @choice.chosen.sheets.map(sheet => sheet.cell) }
+
+pub fn Job.links(self) -> List<Cell> {
+  steps = @order else return []
+  steps.filter(step => step.is_link).map(step => step.cell)
+}
+
+// The nonblank sheets and the links, row by row from the bottom left.
+pub fn Job.plotted_cells(self) -> List<Cell> { (@nonblank_cells() + @links()).sorted() }
+
 pub fn Job.summary(self) -> Text {
   Choice { chosen, other } = @choice
   grid = chosen.grid
   instead = "{other.grid.orientation.name} would take {other.sheets.size}"
   rows = grid.row_count().with_noun("row", "rows")
   columns = grid.column_count().with_noun("column", "columns")
-  blank = grid.row_count() * grid.column_count() - chosen.sheets.size
-  """
+  links = @links().size
+  blank = grid.row_count() * grid.column_count() - chosen.sheets.size - links
+  summary = """
     Wall:       {size_text(@wall)}
     Lettering:  {size_text(grid.covered)}
     Sheets:     {chosen.sheets.size} {grid.orientation.name} ({instead})
     Layout:     {rows} by {columns}, with {blank} left blank
     """
+
+  steps = @order else return summary
+  measured = steps.count(step => step.from is none)
+  "{summary}\nHanging:    {steps.size} in all ({links} to link, {measured} to measure)"
 }
 
 fn size_text(rect: Rect) -> Text { "{in_mm(rect.width())} x {in_mm(rect.height())} mm" }

@@ -6,11 +6,13 @@ import system
 import ./assembly_list
 import ./assembly_map
 import ./geometry { Line }
+import ./hanging { LinkLimit }
 import ./job { Job }
 import ./measure { Length, Paper }
 import ./plot_reader
 import ./plot_writer { PenNumber }
 import ./sheet_plot
+import ./tiling { Sheet }
 
 // Enlarges an HP-GL plot to fit a wall, and writes it as overlapping sheets with alignment marks.
 // Give the wall's width, its height or both. A length needs its unit: mm, cm, m, in or ft.
@@ -23,6 +25,8 @@ data Options {
   margin: Length = measure.mm(15),  // the edge of the paper that the pen can't reach
   overlap: Length = measure.mm(20),  // how much of the drawing neighboring sheets share
   mark_pen: PenNumber = sheet_plot.lettering_pen,  // the pen for marks and sheet names
+  // fill each gap with up to N link sheets (0 to 1000, or all), and write hang.txt
+  join: LinkLimit?,
 }
 
 Options is cli.Cli {
@@ -32,7 +36,8 @@ Options is cli.Cli {
   height as "--height LENGTH",
   paper as "--paper SIZE",
   margin as "--margin LENGTH",
-  overlap as "--overlap LENGTH"
+  overlap as "--overlap LENGTH",
+  join as "--join N"
 }
 
 // The ways that a run can fail. Each one holds the message for the user.
@@ -91,7 +96,9 @@ fn run(options: Options) {
 
 fn plan(options: Options) -> Job {
   area = job.plot_area(options.paper, options.margin, options.overlap)
-  job.plan(read_drawing(options.plot), options.width, options.height, area)
+  var planned = job.plan(read_drawing(options.plot), options.width, options.height, area)
+  if options.join is some(limit) { planned.join(limit) }
+  planned
 }
 
 fn read_drawing(plot: cli.FileOrDash) -> List<Line> {
@@ -108,8 +115,9 @@ fn save(folder: Path, planned: Job, mark_pen: PenNumber) {
 
   // Each sheet's plot is added under its own name, and nothing else is but the maps.
   claim before add_file(_, name, contents) {
-    name is "map.plt" | "map.svg" | "map.txt" or any sheet in chosen.sheets {
-      name == "{sheet.cell.name()}.plt"
+    name is "map.plt" | "map.svg" | "map.txt" or any sheet: Sheet {
+      (chosen.sheets.has(sheet) or (planned.links().has(sheet.cell) and sheet.lines.is_empty()))
+        and name == "{sheet.cell.name()}.plt"
         and sheet_plot.shows_sheet(contents, chosen.grid, sheet, mark_pen)
     }
   }
@@ -120,6 +128,10 @@ fn save(folder: Path, planned: Job, mark_pen: PenNumber) {
 
   claim if succeeds {
     every sheet in chosen.sheets { add_file(name: "{sheet.cell.name()}.plt") returned _ }
+  }
+
+  claim if succeeds {
+    every cell in planned.links() { add_file(name: "{cell.name()}.plt") returned _ }
   }
 
   claim if succeeds {
@@ -144,6 +156,11 @@ fn save(folder: Path, planned: Job, mark_pen: PenNumber) {
     add_file(edit tree, "map.txt", assembly_list.write(planned))
     for sheet in tiling.sheets {
       add_file(edit tree, "{sheet.cell.name()}.plt", sheet_plot.write(tiling.grid, sheet, mark_pen))
+    }
+
+    for cell in planned.links() {
+      link = Sheet { cell, lines: [] }
+      add_file(edit tree, "{cell.name()}.plt", sheet_plot.write(tiling.grid, link, mark_pen))
     }
   })
 }

@@ -129,6 +129,130 @@ test "an export with a title, harmless set-up and a comment is plotted" with sce
   })
 }
 
+const two_strokes = "IN;PU0,0;PD100,0;PU600,300;PD700,300;"
+const chop_bar: Str = embed "../examples/chop-bar.plt"
+
+test "a gap that needs as many links as --join allows is filled" with scenarios {
+  with_tool(() => {
+    summary = """
+      Wall:       700 x 300 mm
+      Lettering:  700 x 300 mm
+      Sheets:     2 landscape (portrait would take 3)
+      Layout:     2 rows by 3 columns, with 2 left blank
+      Hanging:    4 in all (2 to link, 1 to measure)
+
+      """
+    expect run_command("- --width 700mm --join 2 -o job", input: two_strokes)
+      == CommandResult { stdout: summary }
+    expect saved("job/map.txt").starts_with(summary)
+  })
+}
+
+test "a gap that needs one link too many is left to be measured" with scenarios {
+  with_tool(() => {
+    summary = """
+      Wall:       700 x 300 mm
+      Lettering:  700 x 300 mm
+      Sheets:     2 landscape (portrait would take 3)
+      Layout:     2 rows by 3 columns, with 4 left blank
+      Hanging:    2 in all (0 to link, 2 to measure)
+
+      """
+    expect run_command("- --width 700mm --join 1 -o job", input: two_strokes)
+      == CommandResult { stdout: summary }
+    expect read_file("job/R1C2.plt") is none and read_file("job/R1C3.plt") is none
+  })
+}
+
+test "sheets that meet only at a corner aren't joined without a link" with scenarios {
+  with_tool(() => {
+    plot = "IN;PU0,0;PD50,50;PU150,150;PD200,200;"
+    summary = """
+      Wall:       200 x 400 mm
+      Lettering:  200 x 200 mm
+      Sheets:     2 landscape (portrait would take 2)
+      Layout:     2 rows by 2 columns, with 2 left blank
+      Hanging:    2 in all (0 to link, 2 to measure)
+
+      """
+    command = "- --width 200mm --height 400mm --paper 120x120mm --margin 0mm --join 0 -o job"
+    expect run_command(command, input: plot) == CommandResult { stdout: summary }
+  })
+}
+
+test "links don't turn the paper, even if the other way would take fewer in all" with scenarios {
+  with_tool(() => {
+    plot = "IN;PU0,0;PD0,250;PU2000,0;PD2000,250;"
+    summary = """
+      Wall:       2000 x 250 mm
+      Lettering:  2000 x 250 mm
+      Sheets:     2 portrait (landscape would take 4)
+      Layout:     1 row by 13 columns, with 0 left blank
+      Hanging:    13 in all (11 to link, 1 to measure)
+
+      """
+    expect run_command("- --width 2000mm --join all -o job", input: plot)
+      == CommandResult { stdout: summary }
+  })
+}
+
+test "a link may be the nearest hung sheet" with scenarios {
+  with_tool(() => {
+    plot = "IN;PU0,0;PD50,50;PU650,50;PD660,50;PU350,450;PD350,460;"
+    summary = """
+      Wall:       660 x 460 mm
+      Lettering:  660 x 460 mm
+      Sheets:     3 landscape (portrait would take 3)
+      Layout:     5 rows by 7 columns, with 24 left blank
+      Hanging:    11 in all (8 to link, 1 to measure)
+
+      """
+    command = "- --width 660mm --paper 120x120mm --margin 0mm --join all -o job"
+    expect run_command(command, input: plot) == CommandResult { stdout: summary }
+  })
+}
+
+test "links that are hung bring a far sheet within the limit" with scenarios {
+  with_tool(() => {
+    plot = "IN;PU0,0;PD50,50;PU250,250;PD260,260;PU650,50;PD660,50;"
+    summary = """
+      Wall:       660 x 260 mm
+      Lettering:  660 x 260 mm
+      Sheets:     3 landscape (portrait would take 3)
+      Layout:     3 rows by 7 columns, with 12 left blank
+      Hanging:    9 in all (6 to link, 1 to measure)
+
+      """
+    command = "- --width 660mm --paper 120x120mm --margin 0mm --join 3 -o job"
+    expect run_command(command, input: plot) == CommandResult { stdout: summary }
+  })
+}
+
+test "the example at 12 m is joined but for the gap between its words" with scenarios {
+  with_tool(() => {
+    summary = """
+      Wall:       12000 x 2051.3 mm
+      Lettering:  12000 x 2051.275 mm
+      Sheets:     334 portrait (landscape would take 364)
+      Layout:     9 rows by 75 columns, with 335 left blank
+      Hanging:    340 in all (6 to link, 2 to measure)
+
+      """
+    expect run_command("- --width 12000mm --join 2 -o job", input: chop_bar)
+      == CommandResult { stdout: summary }
+  })
+}
+
+test "a --join that isn't a whole number up to 1000, or all, saves nothing" with scenarios {
+  with_tool(() => {
+    limit = each("1.5", "1001", "-1", "none", "")
+    result = run_command("- --width 700mm -o job --join {limit}", input: two_strokes)
+    expect result.exit_code == 2 and result.stdout == ""
+    expect result.stderr.lines()[0].contains("--join")
+    expect read_file("job/map.txt") is none
+  })
+}
+
 test "neither an earlier pattern nor the drawing is overwritten" with scenarios {
   with_tool(() => {
     write_file("job/R1C1.plt", "an earlier job")
@@ -140,6 +264,12 @@ test "neither an earlier pattern nor the drawing is overwritten" with scenarios 
 
 test "whatever fails, there's a whole pattern or none" with scenarios {
   with_tool(() => check_all_or_nothing("l.plt --width 40cm -o job"))
+}
+
+test "whatever fails, a joined pattern is whole too" with scenarios {
+  scenarios.run(main, autostart: false, files: [("two.plt", two_strokes)], () => {
+    check_all_or_nothing("two.plt --width 40cm --join all -o job")
+  })
 }
 
 test "two jobs sent to one folder at once aren't mixed" with scenarios {

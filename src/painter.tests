@@ -11,6 +11,8 @@ data Move { x: Small, y: Small, is_down: Bool }
 // The sheet's marks are at the corners of `frame`. Everything is in wall coordinates.
 data HungSheet { row_name: Text, column_name: Text, frame: Rect, lettering: List<Line> }
 
+fn HungSheet.name(self) -> Text { @row_name + @column_name }
+
 // A line for each PD. The program's reader won't do, since it merges a dot into the next line.
 fn plotted(plot: Str) -> List<Line> {
   var lines = List<Line>(), at = Point(0, 0)
@@ -99,13 +101,18 @@ fn plot_and_hang(
   lettering_corner: Point,
   is_fed_sideways: Bool,
 ) -> List<HungSheet> {
+  save_pattern(plot, wall_options, is_fed_sideways, "job").map(row => hang(row, lettering_corner))
+}
+
+// Returns each sheet's row of map.txt.
+fn save_pattern(plot: Str, wall_options: Str, is_fed_sideways: Bool, folder: Str) -> List<Text> {
   // The overlap is an odd number of units, so a sheet reaches at least 400 beyond its marks.
   paper = if is_fed_sideways { "210x297mm" } else { "a4" }
-  command = "- {wall_options} --overlap 20.025mm --paper {paper} --mark-pen 2 -o job"
+  command = "- {wall_options} --overlap 20.025mm --paper {paper} --mark-pen 2 -o {folder}"
   expect run_command(command, input: plot).exit_code == 0
-  list = read_file("job/map.txt") else panic("the list was saved")
+  list = read_file("{folder}/map.txt") else panic("the list was saved")
   positions = list.split_text("\n\n").last() else panic("it ends with a table")
-  positions.lines()[1..].map(row => hang(row, lettering_corner))
+  positions.lines()[1..].map(row => copy row)
 }
 
 // Two dots make the drawing 40 units square, so a wall of 500 mm enlarges it 500 times.
@@ -172,6 +179,27 @@ test "both maps show the hung sheets' lettering, and name each sheet at its plac
     sheets = plot_and_hang(plot_of(moves), options, corner, is_fed_sideways)
     expect_on_map(plotted_map(), wall, sheets)
     expect_on_map(screen_map(), wall, sheets)
+  })
+}
+
+test "joining adds only sheets with no lettering, which hang by their marks and are on the maps" (
+  moves: List<Move>,
+  is_fed_sideways: Bool,
+) with scenarios {
+  wall = Rect { left: 0, bottom: 0, right: 32_000, top: 32_000 }
+  options = "--width 800mm --join {each("1", "all")}"
+  scenarios.run(main.main, autostart: false, () => {
+    sheets = plot_and_hang(plot_of(moves), options, Point(0, 0), is_fed_sideways)
+    expect sheets.map(sheet => (sheet.frame.bottom, sheet.frame.left)).is_sorted()
+    expect_on_map(plotted_map(), wall, sheets)
+    expect_on_map(screen_map(), wall, sheets)
+
+    unjoined = save_pattern(plot_of(moves), "--width 800mm", is_fed_sideways, "unjoined")
+    nonblank = sheets.filter(sheet => not sheet.lettering.is_empty()).map(sheet => sheet.name())
+    expect nonblank == unjoined.map(row => copy row.cut(' ').0)
+    for name in nonblank {
+      expect read_file("job/{name}.plt") == read_file("unjoined/{name}.plt")
+    }
   })
 }
 
