@@ -5,22 +5,35 @@ import ./job { Job }
 import ./marks
 import ./measure { in_mm }
 
-const directions = """
-  R1C1 is at the bottom left. Rows go up the wall, and columns go to the right.
-  Hold each sheet with its name upright at the bottom, and overlap it with its
-  neighbors so that their marks meet. Where blank sheets leave a gap, measure.
-
-  Every position is from the wall's bottom left corner. A sheet's four marks are
-  where its Left and Right meet its Bottom and Top, in plotter units (40 to 1 mm).
-  Across and Up give its bottom left mark again, in mm.
+const joined_directions = """
+  Hang them in the order that hang.txt gives.
+  It says which to measure, and which are links, with marks but no lettering.
   """
+
+fn directions(job: Job) -> Text {
+  gaps = if job.order is none {
+    "Where blank sheets leave a gap, measure."
+  } else {
+    joined_directions
+  }
+
+  """
+    R1C1 is at the bottom left. Rows go up the wall, and columns go to the right.
+    Hold each sheet with its name upright at the bottom, and overlap it with its
+    neighbors so that their marks meet. {gaps}
+
+    Every position is from the wall's bottom left corner. A sheet's four marks are
+    where its Left and Right meet its Bottom and Top, in plotter units (40 to 1 mm).
+    Across and Up give its bottom left mark again, in mm.
+    """
+}
 
 const headings: List<Text> = ["Sheet", "Left", "Right", "Bottom", "Top", "Across", "Up"]
 
 pub fn write(job: Job) -> Text {
   rows = [headings] + job.plotted_cells().map(cell => row(job.choice.chosen.grid, cell))
   positions = unicode.format_table(rows, [:left, :right, :right, :right, :right, :right, :right])
-  "{job.summary()}\n\n{directions}\n\n{positions}"
+  "{job.summary()}\n\n{directions(job)}\n\n{positions}"
 }
 
 fn row(grid: Grid, cell: Cell) -> List<Text> {

@@ -12,3 +12,11 @@ test "marks are measured from the wall's corner, and not from the lettering's" {
     "R2C1   12420  22300    6800  13200   310.5  170",
   ]
 }
+
+test "only a joined job's directions point to hang.txt" {
+  var planned = job.plan([Line(0, 0, 4, 3)], mm(400), none, job.plot_area(a4, mm(15), mm(20)))
+  expect write(planned).contains("marks meet. Where blank sheets leave a gap, measure.\n\n")
+  expect not write(planned).contains("hang.txt")
+  planned.join(:at_most(0))
+  expect write(planned).contains("marks meet. Hang them in the order that hang.txt gives.\n")
+}

@@ -7,6 +7,7 @@ import ./assembly_list
 import ./assembly_map
 import ./geometry { Line }
 import ./hanging { LinkLimit }
+import ./hanging_list
 import ./job { Job }
 import ./measure { Length, Paper }
 import ./plot_reader
@@ -113,9 +114,9 @@ fn save(folder: Path, planned: Job, mark_pen: PenNumber) {
   spec chosen = planned.choice.chosen
   proved require every sheet in chosen.sheets { chosen.grid.covers_all(sheet.cell, sheet.lines) }
 
-  // Each sheet's plot is added under its own name, and nothing else is but the maps.
+  // Each sheet's plot is added under its own name, and nothing else is but the maps and hang.txt.
   claim before add_file(_, name, contents) {
-    name is "map.plt" | "map.svg" | "map.txt" or any sheet: Sheet {
+    name is "map.plt" | "map.svg" | "map.txt" | "hang.txt" or any sheet: Sheet {
       (chosen.sheets.has(sheet) or (planned.links().has(sheet.cell) and sheet.lines.is_empty()))
         and name == "{sheet.cell.name()}.plt"
         and sheet_plot.shows_sheet(contents, chosen.grid, sheet, mark_pen)
@@ -154,6 +155,10 @@ fn save(folder: Path, planned: Job, mark_pen: PenNumber) {
     add_file(edit tree, "map.plt", assembly_map.plot(planned, mark_pen))
     add_file(edit tree, "map.svg", assembly_map.svg(planned).text())
     add_file(edit tree, "map.txt", assembly_list.write(planned))
+    if planned.order is some(order) {
+      add_file(edit tree, "hang.txt", hanging_list.write(tiling.grid, order))
+    }
+
     for sheet in tiling.sheets {
       add_file(edit tree, "{sheet.cell.name()}.plt", sheet_plot.write(tiling.grid, sheet, mark_pen))
     }

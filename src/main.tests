@@ -29,7 +29,7 @@ test "a letter is enlarged onto three sheets, and the blank one isn't written" w
     expect saved("job/R1C1.plt").contains("SP1;\nPU0,7200;\nPD0,0;\nPD10680,0;\nPU;\n")
     expect saved("job/R1C2.plt").contains("SP1;\nPU0,0;\nPD6120,0;\nPU;\n")
     expect saved("job/R2C1.plt").contains("SP1;\nPU0,5600;\nPD0,0;\nPU;\n")
-    expect read_file("job/R2C2.plt") is none
+    expect read_file("job/R2C2.plt") is none and read_file("job/hang.txt") is none
     expect saved("job/map.plt").starts_with("IN;") and saved("job/map.svg").starts_with("<svg")
   })
 }
@@ -145,6 +145,13 @@ test "a gap that needs as many links as --join allows is filled" with scenarios 
     expect run_command("- --width 700mm --join 2 -o job", input: two_strokes)
       == CommandResult { stdout: summary }
     expect saved("job/map.txt").starts_with(summary)
+    expect saved("job/hang.txt") == """
+      1. R1C1: measure 10 and 257 mm across, 10 mm up
+      2. R1C2 (link): right of R1C1
+      3. R1C3 (link): right of R1C2
+      4. R2C3: above R1C3
+
+      """
   })
 }
 
@@ -161,6 +168,7 @@ test "a gap that needs one link too many is left to be measured" with scenarios 
     expect run_command("- --width 700mm --join 1 -o job", input: two_strokes)
       == CommandResult { stdout: summary }
     expect read_file("job/R1C2.plt") is none and read_file("job/R1C3.plt") is none
+    expect saved("job/hang.txt").lines()[1] == "2. R2C3: measure 504 and 751 mm across, 170 mm up"
   })
 }
 

@@ -203,6 +203,49 @@ test "joining adds only sheets with no lettering, which hang by their marks and 
   })
 }
 
+test "following hang.txt hangs each sheet once, by measuring or by two marks of an earlier one" (
+  moves: List<Move>,
+) with scenarios {
+  limit = each("0", "1", "all")
+  scenarios.run(main.main, autostart: false, () => {
+    options = "--width 1200mm --height 1m --join {limit}"
+    var unhung = plot_and_hang(plot_of(moves), options, Point(4000, 0), false)
+    var hung = Map<Text, Rect>()
+    list = read_file("job/hang.txt") else panic("the order was saved")
+    for index, line in list.lines() {
+      (heading, some(placing)) = line.cut_text(": ") else panic("each line has a colon")
+      at = unhung.find_where(sheet => heading == "{index + 1}. {sheet.title()}")
+      sheet = unhung.remove(at else panic("each line is for a sheet that's still to hang"))
+      expect placings_of(sheet.frame, hung).has(placing)
+      if limit == "all" { expect placing.starts_with("measure") == (index == 0) }
+      hung[sheet.name()] = sheet.frame
+    }
+
+    expect unhung.is_empty()
+  })
+}
+
+fn HungSheet.title(self) -> Text {
+  if @lettering.is_empty() { "{@name()} (link)" } else { @name() }
+}
+
+// Every true way to say where the sheet with these marks goes.
+fn placings_of(frame: Rect, hung: Map<Text, Rect>) -> List<Text> {
+  Rect { left, bottom, right, top } = frame
+  (first, second, up) = (F64(left) / 40.0, F64(right) / 40.0, F64(bottom) / 40.0)
+  var placings: List<Text> = ["measure {first} and {second} mm across, {up} mm up"]
+  for name, other in hung {
+    common = corners_of(frame).filter(mark => corners_of(other).has(mark))
+    if common.size != 2 { continue }
+    if common.all(mark => mark.x == left) { placings.push("right of {name}") }
+    if common.all(mark => mark.x == right) { placings.push("left of {name}") }
+    if common.all(mark => mark.y == bottom) { placings.push("above {name}") }
+    if common.all(mark => mark.y == top) { placings.push("below {name}") }
+  }
+
+  placings
+}
+
 data AssemblyMap { lettering: List<Line>, guides: List<Line> }
 
 fn plotted_map() -> AssemblyMap {
