@@ -93,7 +93,22 @@ fn in_proportion(side: Units?, numerator: Int, denominator: Int) -> Units? {
   Units.of(try length.mul_div(numerator, denominator, :ceiling))
 }
 
-pub fn Job.join(edit self, limit: LinkLimit) { @order = hanging.order(@nonblank_cells(), limit) }
+// Whether the job has an order that hangs all its sheets, or has no order if no limit was given.
+pub spec fn Job.is_joined(self, limit: LinkLimit?) -> Bool {
+  most = limit else return @order is none
+  @order is some(steps)
+    and hanging.is_order_of(steps, @choice.chosen.sheets.map(sheet => sheet.cell), most)
+}
+
+pub fn Job.join(edit self, limit: LinkLimit) {
+  proved require @choice.chosen.sheets.all_distinct(sheet => sheet.cell)
+  claim @is_joined(limit)
+
+  // Neither the orientation nor any nonblank sheet changes.
+  claim @wall == old @wall and @choice == old @choice
+
+  @order = hanging.order(@nonblank_cells(), limit)
+}
 
 fn Job.nonblank_cells(self) -> List<Cell> { @choice.chosen.sheets.map(sheet => sheet.cell) }
 

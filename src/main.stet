@@ -78,6 +78,7 @@ fn run(options: Options) {
       and area.height + 2 * options.margin.units == options.paper.height.units
       and area.overlap == options.overlap.units
       and mark_pen == options.mark_pen
+      and saved.is_joined(options.join)
   }
 
   claim if succeeds { save returned _ }
