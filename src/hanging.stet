@@ -56,7 +56,8 @@ spec fn is_hung(cell: Cell, steps: [Step]) -> Bool {
   any step in steps { step.cell == cell }
 }
 
-spec fn apart(a: Cell, b: Cell) -> Int {
+// Rows apart plus columns apart. The claims have their own, so that they check `distance` too.
+pub spec fn apart(a: Cell, b: Cell) -> Int {
   max(a.row - b.row, b.row - a.row) + max(a.column - b.column, b.column - a.column)
 }
 

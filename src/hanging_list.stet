@@ -1,12 +1,29 @@
 // The painter's list of how to hang each sheet, in order.
 import ./grid { Cell, Grid }
 import ./hanging { Step }
-import ./marks
+import ./marks { Corner, center }
 import ./measure { in_mm }
 
+// Whether the text has each step's line, in order, and nothing else.
+pub spec fn is_list_of(text: [u8], grid: Grid, order: [Step]) -> Bool {
+  last = order.last() else return text.is_empty()
+  any before: Text, number: Size {
+    number == order.size
+      and is_list_of(before, grid, order[..order.size - 1])
+      and text == before + line(grid, number, last)
+  }
+}
+
 pub fn write(grid: Grid, order: [Step]) -> Text {
+  claim is_list_of(result, grid, order)
+
   var text = ""
-  for index, step in order { text.add(line(grid, index + 1, step)) }
+  for index, step in order {
+    invariant is_list_of(text, grid, order[..index])
+
+    text.add(line(grid, index + 1, step))
+  }
+
   text
 }
 
@@ -22,11 +39,35 @@ fn placing(grid: Grid, step: Step) -> Text {
 }
 
 fn side(cell: Cell, neighbor: Cell) -> Str {
+  claim result is "right of" | "left of" | "above" | "below"
+
   match (cell.row - neighbor.row, cell.column - neighbor.column) {
     (0, 1) => "right of"
     (0, -1) => "left of"
     (1, 0) => "above"
     (-1, 0) => "below"
     else => panic("a sheet is only hung from one that it meets along a side")
+  }
+}
+
+// A sheet has two marks in common with its neighbor, on the side that its line names.
+pub proof fn marks_meet_on_that_side(
+  grid: Grid,
+  cell: Cell,
+  neighbor: Cell,
+  pair: (Corner, Corner),
+) {
+  require hanging.apart(cell, neighbor) == 1, should_meet(side(cell, neighbor), pair)
+  claim center(grid, cell, pair.0) == center(grid, neighbor, pair.1)
+}
+
+// Whether the painter lays this corner of the sheet over that corner of its neighbor.
+spec fn should_meet(words: Str, pair: (Corner, Corner)) -> Bool {
+  match pair {
+    (:bottom_left, :bottom_right) | (:top_left, :top_right) => words == "right of"
+    (:bottom_right, :bottom_left) | (:top_right, :top_left) => words == "left of"
+    (:bottom_left, :top_left) | (:bottom_right, :top_right) => words == "above"
+    (:top_left, :bottom_left) | (:top_right, :bottom_right) => words == "below"
+    else => false
   }
 }

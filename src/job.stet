@@ -113,6 +113,11 @@ pub fn Job.join(edit self, limit: LinkLimit) {
 fn Job.nonblank_cells(self) -> List<Cell> { @choice.chosen.sheets.map(sheet => sheet.cell) }
 
 pub fn Job.links(self) -> List<Cell> {
+  claim every cell: Cell {
+    result.has(cell)
+      == (@order is some(steps) and any step in steps { step.is_link and step.cell == cell })
+  }
+
   steps = @order else return []
   steps.filter(step => step.is_link).map(step => step.cell)
 }

@@ -128,6 +128,12 @@ fn save(folder: Path, planned: Job, mark_pen: PenNumber) {
     if name == "map.plt" { sheet_plot.stays_within(contents, chosen.grid.area) }
   }
 
+  claim before add_file(_, name, contents) {
+    if name == "hang.txt" {
+      planned.order is some(order) and hanging_list.is_list_of(contents, chosen.grid, order)
+    }
+  }
+
   claim if succeeds {
     every sheet in chosen.sheets { add_file(name: "{sheet.cell.name()}.plt") returned _ }
   }
@@ -142,6 +148,7 @@ fn save(folder: Path, planned: Job, mark_pen: PenNumber) {
       and add_file(name: "map.txt") returned _
   }
 
+  claim if succeeds and planned.order is not none { add_file(name: "hang.txt") returned _ }
   claim if succeeds { file_trees.save_tree_with returned _ }
 
   tiling = planned.choice.chosen
