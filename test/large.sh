@@ -27,3 +27,10 @@ grep -q '^Sheets: *3 ' summary
 "$PROGRAM" diagonal.plt --width 26843m --paper 300x200m --out cut > summary
 set -- cut/R*.plt
 grep -q "^Sheets: *$# " summary
+
+# The example at 300 m, joined into one piece. Each sheet that's saved is in hang.txt once.
+timeout 10 "$PROGRAM" - --width 300m --join all --out joined \
+  < "$(dirname "$0")/../examples/chop-bar.plt" > summary
+(cd joined && ls | sed -n 's/^\(R.*\)\.plt$/\1/p') | sort > plotted
+sed 's/^[0-9]*\. \([RC0-9]*\).*/\1/' joined/hang.txt | sort | cmp - plotted
+grep -q "^Hanging: *$(grep -c . plotted) in all ([0-9]* to link, 1 to measure)$" summary
