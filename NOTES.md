@@ -25,7 +25,8 @@ None.
 - Arcs, circles and labels are refused, since skipping one would lose part of a sign.
 - A sheet whose only lettering is in an overlap is nonblank, so it's plotted and counted.
 - map.plt is one sheet, however large the job.
-- There's no limit on a job's sheets.
+- There's no limit on a job's sheets or links. The time that `--join` adds grows with the square of the
+  nonblank sheets: under a second for 9,000, and about 25 seconds for 90,000.
 - Landscape is chosen when both orientations need the same number of sheets.
 - Sheets are laid from the lettering's bottom left corner. The grid isn't slid about to save paper.
 - The top row and the right column may overhang the wall, and so may their outer marks.

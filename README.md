@@ -13,17 +13,47 @@ Build it with `stet build`, which writes the command to tmp/main. Then:
 
 | File | What it holds |
 |-|-|
-| R1C1.plt, R1C2.plt, … | A plot for each nonblank sheet, by row and column from the bottom left |
+| R1C1.plt, R1C2.plt, … | A plot for each nonblank sheet and each link, by row and column from the bottom left |
 | map.plt | The assembly map, to plot on one sheet |
 | map.svg | The same map, to look over in a browser before you use any paper |
 | map.txt | Where every mark goes on the wall |
+| hang.txt | The order to hang the sheets in, if you gave `--join` |
 
 Load every sheet into the plotter the same way, since the plots are already turned to suit. A named
 paper's long side goes along the plotter's x axis, and so does the first side of a size that you give.
 Hang each sheet with its name upright at the bottom, and overlap it with its neighbors until the
 diamond marks meet. Where blank sheets leave a gap, as between two words, measure the next sheet's
-place from map.txt. For a large job, use map.svg, which can be zoomed: map.plt is always one sheet, so
-its names get too small to read.
+place from map.txt, or join the pattern. For a large job, use map.svg, which can be zoomed: map.plt is
+always one sheet, so its names get too small to read.
+
+## Hanging a joined pattern
+
+`--join` fills the gaps with **links**: sheets that have their marks and their name, and no lettering.
+
+    $ tmp/main examples/chop-bar.plt --width 3m --height 1m --join all --out tmp/joined
+    Wall:       3000 x 1000 mm
+    Lettering:  3000 x 512.825 mm
+    Sheets:     36 portrait (landscape would take 48)
+    Layout:     2 rows by 19 columns, with 1 left blank
+    Hanging:    37 in all (1 to link, 1 to measure)
+
+Plot all 37 sheets, and hang them in the order of hang.txt:
+
+    1. R1C1: measure 10 and 170 mm across, 253.575 mm up
+    2. R1C2: right of R1C1
+    …
+    20. R2C10: above R1C10
+    21. R1C11 (link): right of R1C10
+    22. R1C12: right of R1C11
+    …
+
+Where a line says `measure`, pin the sheet's two bottom marks at those distances from the wall's bottom
+left corner. Otherwise put it `right of`, `left of`, `above` or `below` the sheet that's named, so that
+two of its marks lie on two of that sheet's. Leave the links up until every sheet is hung.
+
+The nonblank sheet that's nearest to those already hung always comes next. With `--join all`, only the
+first is measured. To save paper, `--join 2` spends at most 2 links on one gap, and when no sheet is that
+near, has you measure the lowest one that's left. `--join 0` gives an order with no links.
 
 ## Options
 
@@ -35,6 +65,7 @@ its names get too small to read.
 | `--margin` | `15mm` | The edge of the paper that the pen can't reach |
 | `--overlap` | `20mm` | How much of the drawing neighbors share: from 5 mm to a third of the short side inside the margins |
 | `--mark-pen` | `1` | The pen for marks and names. Lettering uses pen 1 |
+| `--join` | | The most links for one gap: 0 to 1000, or `all` for no limit |
 
 A length needs its unit: `mm`, `cm`, `m`, `in` or `ft`. The exit code is 1 for a plot that can't be
 used, 2 for wrong options or a file that can't be read, and 3 if the pattern can't be saved. If
@@ -73,17 +104,24 @@ Positions are right to the nearest plotter unit (0.025 mm) at each of two steps,
 | **No lettering is missing.** Every place on every line is on some plotted sheet. Each sheet has all of each line that it covers, unless that's a single point on an edge that a neighbor reaches past | `clip`, `tile`, `choose` |
 | **Matching marks on neighboring sheets have identical wall coordinates,** in whole plotter units. Each sheet's plot has a cross at each of its four marks' places | marks.stet, `sheet_plot.write` |
 | **The chosen orientation needs no more nonblank sheets than the other.** Both counts have each nonblank sheet once, and no blank one | `choose` |
+| **The hanging order has each nonblank sheet and each link once.** Links are only at blank places. Each sheet is measured, or has two marks in common with the earlier sheet that it's hung from. With `--join all`, only the first is measured | `hanging.order`, `Job.links`, `marks_meet_on_that_side` |
+| Joining changes neither the orientation nor any nonblank sheet's lettering or marks | `Job.join`, main.stet |
 | The lettering is as large as fits the wall, is centered, and isn't stretched or mirrored. The wall has the sides that you gave | `scale.fit`, `job.plan` |
 | No sheet's plot, nor map.plt, sends the pen outside the margins, even lifted. That's checked as it runs, too | `write_page`, `assembly_map.plot`, `plot_writer.write` |
-| A run that succeeds has handed over every sheet's plot under its own name, and a file for each of the three maps. It saves one folder, and never asks to replace one that has files in it | main.stet |
+| A run that succeeds has handed over every sheet's and link's plot under its own name, a file for each of the three maps, and with `--join`, a hang.txt that has one line for each step of the order. It saves one folder, and never asks to replace one that has files in it | main.stet |
 
 Only tested:
 - **Reading text:** splitting a plot file into instructions, numbers and texts and following each in
-  turn, which files are accepted or refused, and the options' lengths and paper sizes. That includes
-  refusing a file that's cut off, and that a comment or set-up that's passed over changes nothing.
+  turn, which files are accepted or refused, and the options' lengths, paper sizes and `--join`. That
+  includes refusing a file that's cut off, and that a comment or set-up that's passed over changes
+  nothing.
 - **The assembly map.** The saved sheets of generated drawings are hung by their marks where map.txt
   says, and compared with the drawing. Then map.plt and map.svg are compared with those sheets: the
   lettering, and each sheet's corners and name.
+- **Which sheet is hung next,** where its links go, and when a gap is too long for them. The order is
+  compared with a slow version that looks at every pair of sheets.
+- **The wording and measurements of hang.txt,** which is followed line by line for generated drawings,
+  and that a nonblank sheet's plot has the very same bytes with `--join` as without.
 - **The guides' looks:** the marks' size and diamonds, the font, and where a name sits on its sheet.
 - The wall's other side when only one is given, that landscape wins a tie, and the printed summary.
 - **Saving.** The files hold what was handed over. A pattern's folder is saved whole or not at all,
