@@ -18,11 +18,7 @@ pub fn write(grid: Grid, order: [Step]) -> Text {
   claim is_list_of(result, grid, order)
 
   var text = ""
-  for index, step in order {
-    invariant is_list_of(text, grid, order[..index])
-
-    text.add(line(grid, index + 1, step))
-  }
+  for index, step in order { text.add(line(grid, index + 1, step)) }
 
   text
 }
