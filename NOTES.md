@@ -1,7 +1,9 @@
 # Notes
 
 ## Open questions
-None.
+- What should a `--bottom` do that would put the lettering's top above the wall? The ticket sets no
+  limit, but rule 5 says that the lettering fits, and the ticket lets it be neither shrunk nor set
+  lower. So for now it's refused.
 
 ## Rules that must always hold
 1. No sheet has a line of lettering where the pen was lifted in my drawing.
@@ -19,6 +21,9 @@ None.
     marks in common with the earlier sheet that its line names. With `--join all`, only the first is
     measured.
 12. `--join` never changes the orientation, or a byte of a nonblank sheet's plot.
+13. In a pattern that's saved with `--bottom`, the lowest ink is at just that height, once the sheets
+    are hung where map.txt says.
+14. Moving the lettering with `--bottom` changes no byte of any sheet's plot.
 
 ## Other rules
 - Plots are HP-GL at 40 units to the millimetre, with 0,0 at the margins' corner.
@@ -30,6 +35,11 @@ None.
 - Landscape is chosen when both orientations need the same number of sheets.
 - Sheets are laid from the lettering's bottom left corner. The grid isn't slid about to save paper.
 - The top row and the right column may overhang the wall, and so may their outer marks.
+- With `--bottom`, the lettering may touch the wall's top edge. Any higher, and the run exits with 2,
+  gives the highest `--bottom` that fits, and saves nothing. Sheets and marks that overhang don't count.
+- `--bottom` without both `--width` and `--height` is refused before the plot is read.
+- The summary gives the lettering's height on the wall whenever `--bottom` is given, even if that's
+  where centering would have put it.
 - The drawing's size is that of its ink. Moves with the pen lifted don't count.
 - A pen that's lowered and lifted in one place leaves a dot, which is ink. A bare `PD`, `PA` or `PR`
   leaves none if the pen is already down, so it's accepted while lines are dashed.
