@@ -14,6 +14,20 @@ pub fn Line.new(from_x: Int, from_y: Int, to_x: Int, to_y: Int) -> Line {
 
 pub fn Line.is_dot(self) -> Bool { @from == @to }
 
+// A negative `rise` lowers it.
+pub fn Line.raised(self, rise: Int) -> Line { Line(@from.x, @from.y + rise, @to.x, @to.y + rise) }
+
+pub spec fn Line.is_raised(self, before: Line, rise: Int) -> Bool {
+  @from.x == before.from.x
+    and @from.y == before.from.y + rise
+    and @to.x == before.to.x
+    and @to.y == before.to.y + rise
+}
+
+pub spec fn are_raised(after: [Line], before: [Line], rise: Int) -> Bool {
+  after.size == before.size and every index, line in after { line.is_raised(before[index], rise) }
+}
+
 // A rectangle includes its edges.
 pub data Rect { left: Int, bottom: Int, right: Int, top: Int }
 

@@ -20,9 +20,16 @@ pub table Problem | message: Str {
   too_wide        | "the drawing is too flat to fill that --height: give a --width"
 }
 
-// The wall's bottom left corner is 0,0, and it's measured in plotter units. Only a job that has
-// been joined has an order to hang it in.
-pub data Job { wall: Rect, choice: Choice, order: List<Step>? = none }
+// The lettering would pass the top of the wall, as it does from any bottom above `highest`.
+pub data TooHigh { highest: Length }
+
+pub fn TooHigh.message(self) -> Text {
+  "the lettering would pass the top of the wall: --bottom must be at most {@highest}"
+}
+
+// The wall's bottom left corner is 0,0, and it's measured in plotter units. With no `bottom`, the
+// lettering is centered. Only a job that has been joined has an order to hang it in.
+pub data Job { wall: Rect, bottom: Length?, choice: Choice, order: List<Step>? = none }
 
 pub fn plot_area(paper: Paper, margin: Length, overlap: Length) -> PlotArea {
   claim if succeeds { result.width + 2 * margin.units == paper.width.units }
@@ -37,11 +44,11 @@ pub fn plot_area(paper: Paper, margin: Length, overlap: Length) -> PlotArea {
   PlotArea { width, height, overlap: overlap.units }
 }
 
-// Whether the job's sheets show the drawing at the size of the wall, on the fewer sheets.
+// Whether the job's sheets show the drawing at its size and place on the wall, on the fewer sheets.
 pub spec fn Job.is_of(self, drawing: [Line], area: PlotArea) -> Bool {
   Choice { chosen, other } = @choice
   any enlarged: List<Line> {
-    is_fitted(enlarged, drawing, @wall)
+    is_placed(enlarged, drawing, @wall, @bottom)
       and shows_only(chosen, enlarged)
       and shows_all(chosen, enlarged)
       and chosen.is_of(enlarged, area)
@@ -51,21 +58,70 @@ pub spec fn Job.is_of(self, drawing: [Line], area: PlotArea) -> Bool {
   }
 }
 
-pub fn plan(drawing: [Line], width: Length?, height: Length?, area: PlotArea) -> Job {
+// Whether `placed` is the drawing fitted to the wall, and then moved to `bottom` if there is one.
+spec fn is_placed(placed: [Line], drawing: [Line], wall: Rect, bottom: Length?) -> Bool {
+  lowest = bottom else return is_fitted(placed, drawing, wall)
+  any centered: List<Line> {
+    is_fitted(centered, drawing, wall) and is_moved_to(lowest, placed, centered, wall)
+  }
+}
+
+// Whether the lines have all gone straight up or down by one distance, are still on the wall, and
+// have their lowest point at `bottom`.
+spec fn is_moved_to(bottom: Length, moved: [Line], lines: [Line], wall: Rect) -> Bool {
+  (any rise: Int { geometry.are_raised(moved, lines, rise) })
+    and (every line in moved { wall.has_line(line) })
+    and any around: Rect { around.is_bounds_of(moved) and around.bottom == bottom.units }
+}
+
+pub fn plan(
+  drawing: [Line],
+  width: Length?,
+  height: Length?,
+  area: PlotArea,
+  bottom: Length? = none,
+) -> Job {
   claim if succeeds {
-    result.is_of(drawing, area) and is_wall(result.wall, width, height)
+    result.is_of(drawing, area) and is_wall(result.wall, width, height) and result.bottom == bottom
   }
 
-  // A drawing with a line in it is never refused for a wall that has both its sides.
+  // A drawing with a line in it is never refused for a wall that has both its sides, unless it's
+  // set too high.
   claim if (width?.units else 0) > 0
       and (height?.units else 0) > 0
       and (any line in drawing { line.from != line.to }) {
-    succeeds
+    succeeds or (bottom is not none and fails TooHigh)
   }
 
   if drawing.is_empty() { fail Problem.blank }
   wall = wall_for(geometry.bounds(drawing), width?.units, height?.units)
-  Job { wall, choice: tiling.choose(scale.fit(drawing, wall), area) }
+  var lettering = scale.fit(drawing, wall)
+  if bottom is some(lowest) { lettering = move_to(lowest, lettering, wall) }
+  Job { wall, bottom, choice: tiling.choose(lettering, area) }
+}
+
+// The lettering is already rounded to whole units, and the sheets are laid from its own corner, so
+// they show the same at any height.
+fn move_to(bottom: Length, lettering: [Line], wall: Rect) -> List<Line> {
+  require not lettering.is_empty()
+  proved require wall.bottom == 0, every line in lettering { wall.has_line(line) }
+  claim if succeeds { is_moved_to(bottom, result, lettering, wall) }
+  claim every around: Rect {
+    if around.is_bounds_of(lettering) {
+      fails == (bottom.units + around.top - around.bottom > wall.top)
+    }
+  }
+
+  ink = geometry.bounds(lettering)
+  highest = Length { units: wall.top - ink.height() }
+  if bottom.units > highest.units { fail TooHigh { highest } }
+  rise = bottom.units - ink.bottom
+  moved = lettering.map(line => line.raised(rise))
+
+  // This distance and this rectangle are the claim's.
+  prove geometry.are_raised(moved, lettering, rise)
+  prove Rect { ..ink, bottom: bottom.units, top: ink.top + rise }.is_bounds_of(moved)
+  moved
 }
 
 // Whether the wall has the sides that were given.
@@ -133,9 +189,10 @@ pub fn Job.summary(self) -> Text {
   columns = grid.column_count().with_noun("column", "columns")
   links = @links().size
   blank = grid.row_count() * grid.column_count() - chosen.sheets.size - links
+  up = if @bottom is none { "" } else { ", {in_mm(grid.covered.bottom)} mm up" }
   summary = """
     Wall:       {size_text(@wall)}
-    Lettering:  {size_text(grid.covered)}
+    Lettering:  {size_text(grid.covered)}{up}
     Sheets:     {chosen.sheets.size} {grid.orientation.name} ({instead})
     Layout:     {rows} by {columns}, with {blank} left blank
     """

@@ -33,6 +33,29 @@ test "what can't be scaled is refused" {
   expect plan([Line(0, 0, 1 << 40, each(0, 1))], none, mm(9), area) fails :too_wide
 }
 
+test "the lettering may be set anywhere from the wall's bottom edge to its top, and no higher" {
+  up = each(0, 1, 6000, 11_999, 12_000)
+  planned = plan(frame, mm(1000), mm(800), area, Length { units: up })
+  expect planned.choice.chosen.grid.covered
+    == Rect { left: 0, bottom: up, right: 40_000, top: up + 20_000 }
+  expect plan(frame, mm(1000), mm(800), area, Length {
+    units: each(12_001, 1 << 30),
+  }) fails TooHigh { highest: Length { units: 12_000 } }
+}
+
+test "lettering that fills the wall's height can't be raised, and stays centered across" {
+  expect plan(frame, mm(3000), mm(500), area, mm(0)).choice.chosen.grid.covered
+    == Rect { left: 40_000, bottom: 0, right: 80_000, top: 20_000 }
+  expect plan(frame, mm(3000), mm(500), area, Length { units: 1 }) fails TooHigh {
+    highest: Length { units: 0 },
+  }
+}
+
+test "a level line may lie along the wall's top edge" {
+  expect plan([Line(0, 7, 3, 7)], mm(100), mm(50), area, mm(50)).choice.chosen.sheets[0].lines
+    == [Line(0, 2000, 4000, 2000)]
+}
+
 test "the summary compares the two orientations" {
   expect plan(frame, mm(1000), mm(800), area).summary().lines() == [
     "Wall:       1000 x 800 mm",

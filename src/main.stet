@@ -19,9 +19,11 @@ import ./tiling { Sheet }
 // Give the wall's width, its height or both. A length needs its unit: mm, cm, m, in or ft.
 data Options {
   plot: cli.FileOrDash,  // the drawing, or - for standard input
-  out: cli.File,  // a new or empty folder for the pattern
-  width: Length?,  // the wall's width, such as 4m
-  height: Length?,  // the wall's height
+  out: cli.File,         // a new or empty folder for the pattern
+  width: Length?,        // the wall's width, such as 4m
+  height: Length?,       // the wall's height
+  // the lowest ink's height, with --width and --height (centered by default)
+  bottom: Length?,
   paper: Paper = measure.a4,  // a4 to a1, letter, tabloid or a size such as 900x600mm
   margin: Length = measure.mm(15),  // the edge of the paper that the pen can't reach
   overlap: Length = measure.mm(20),  // how much of the drawing neighboring sheets share
@@ -29,12 +31,15 @@ data Options {
   // fill each gap with up to N link sheets (0 to 1000, or all), and write hang.txt
   join: LinkLimit?,
 }
+  where bottom is none or (width is not none and height is not none),
+    "--bottom needs both --width and --height"
 
 Options is cli.Cli {
   plot as "PLOT",
   out as "-o --out FOLDER",
   width as "--width LENGTH",
   height as "--height LENGTH",
+  bottom as "--bottom LENGTH",
   paper as "--paper SIZE",
   margin as "--margin LENGTH",
   overlap as "--overlap LENGTH",
@@ -74,6 +79,7 @@ fn run(options: Options) {
     area = saved.choice.chosen.grid.area
     (last plot_reader.read returned drawing and saved.is_of(drawing, area))
       and job.is_wall(saved.wall, options.width, options.height)
+      and saved.bottom == options.bottom
       and area.width + 2 * options.margin.units == options.paper.width.units
       and area.height + 2 * options.margin.units == options.paper.height.units
       and area.overlap == options.overlap.units
@@ -98,7 +104,13 @@ fn run(options: Options) {
 
 fn plan(options: Options) -> Job {
   area = job.plot_area(options.paper, options.margin, options.overlap)
-  var planned = job.plan(read_drawing(options.plot), options.width, options.height, area)
+  drawing = read_drawing(options.plot)
+  var planned = job.plan(
+    drawing, options.width, options.height, area, options.bottom,
+  ) catch job.TooHigh(e) {
+    fail Failure.bad_request(e.message())
+  }
+
   if options.join is some(limit) { planned.join(limit) }
   planned
 }

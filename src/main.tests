@@ -261,6 +261,119 @@ test "a --join that isn't a whole number up to 1000, or all, saves nothing" with
   })
 }
 
+test "the example is set above a shop's door" with scenarios {
+  with_tool(() => {
+    summary = """
+      Wall:       4000 x 3000 mm
+      Lettering:  4000 x 683.75 mm, 2100 mm up
+      Sheets:     67 portrait (landscape would take 74)
+      Layout:     3 rows by 25 columns, with 8 left blank
+
+      """
+    expect run_command("- --width 4m --height 3m --bottom 2.1m -o job", input: chop_bar)
+      == CommandResult { stdout: summary }
+    expect saved("job/map.txt").starts_with(summary)
+  })
+}
+
+fn run_on_tall_wall(options: Str) -> CommandResult {
+  run_command("- -o job --width 700mm --height 2m {options}", input: two_strokes)
+}
+
+test "hang.txt measures to where --bottom has moved the sheets" with scenarios {
+  with_tool(() => {
+    summary = """
+      Wall:       700 x 2000 mm
+      Lettering:  700 x 300 mm, 1500 mm up
+      Sheets:     2 landscape (portrait would take 3)
+      Layout:     2 rows by 3 columns, with 4 left blank
+      Hanging:    2 in all (0 to link, 2 to measure)
+
+      """
+    expect run_on_tall_wall("--bottom 150cm --join 1") == CommandResult { stdout: summary }
+    expect saved("job/hang.txt") == """
+      1. R1C1: measure 10 and 257 mm across, 1510 mm up
+      2. R2C3: measure 504 and 751 mm across, 1670 mm up
+
+      """
+  })
+}
+
+test "the summary has a height only with --bottom, which is rounded and may be 0" with scenarios {
+  with_tool(() => {
+    (option, ending) = each(
+      ("", ""),
+      ("--bottom 0mm", ", 0 mm up"),
+      ("--bottom 0.0125mm", ", 0.025 mm up"),
+      ("--bottom 1700.012mm", ", 1700 mm up"),
+    )
+
+    summary = """
+      Wall:       700 x 2000 mm
+      Lettering:  700 x 300 mm{ending}
+      Sheets:     2 landscape (portrait would take 3)
+      Layout:     2 rows by 3 columns, with 4 left blank
+
+      """
+    expect run_on_tall_wall(option) == CommandResult { stdout: summary }
+  })
+}
+
+test "a --bottom that centers the lettering is in the summary too" with scenarios {
+  with_tool(() => {
+    summary = """
+      Wall:       700 x 2000 mm
+      Lettering:  700 x 300 mm, 850 mm up
+      Sheets:     2 landscape (portrait would take 3)
+      Layout:     2 rows by 3 columns, with 2 left blank
+      Hanging:    4 in all (2 to link, 1 to measure)
+
+      """
+    expect run_on_tall_wall("--bottom 850mm --join all") == CommandResult { stdout: summary }
+  })
+}
+
+test "--bottom is the height of the ink, and not of a move with the pen lifted" with scenarios {
+  with_tool(() => {
+    plot = "IN;PU0,-900;PU-100,100;PD-100,-100,300,-100;PU0,700;"
+    summary = """
+      Wall:       400 x 3048 mm
+      Lettering:  400 x 200 mm, 2133.6 mm up
+      Sheets:     3 landscape (portrait would take 3)
+      Layout:     2 rows by 2 columns, with 1 left blank
+
+      """
+    expect run_command("- --width 400mm --height 10ft --bottom 7ft -o job", input: plot)
+      == CommandResult { stdout: summary }
+  })
+}
+
+test "--bottom needs both sides of the wall, whatever the plot holds" with scenarios {
+  with_tool(() => {
+    side = each("--width 700mm", "--height 2m", "")
+    expect run_command("- -o job --bottom 0mm {side}", input: each(two_strokes, "", "CI50;"))
+      == refused(2, "--bottom needs both --width and --height (see --help)")
+    expect read_file("job/map.txt") is none
+  })
+}
+
+test "a --bottom that isn't a length saves nothing" with scenarios {
+  with_tool(() => {
+    result = run_on_tall_wall("--bottom {each("150", "0", "-1mm", "mm", "27000m", "")}")
+    expect result.exit_code == 2 and result.stdout == ""
+    expect result.stderr.lines()[0].contains("--bottom")
+    expect read_file("job/map.txt") is none
+  })
+}
+
+test "a --bottom that would put lettering above the wall saves nothing" with scenarios {
+  with_tool(() => {
+    expect run_on_tall_wall("--bottom {each("1700.025mm", "2m", "26843m")}")
+      == refused(2, "the lettering would pass the top of the wall: --bottom must be at most 1700mm")
+    expect read_file("job/map.txt") is none
+  })
+}
+
 test "neither an earlier pattern nor the drawing is overwritten" with scenarios {
   with_tool(() => {
     write_file("job/R1C1.plt", "an earlier job")
