@@ -1,4 +1,6 @@
+import ./helpers { SmallLine, lines_of }
 import ./measure { a4, mm }
+import ./sheet_plot
 
 const area = PlotArea { width: 267 * 40, height: 180 * 40, overlap: 20 * 40 }
 const frame = [Line(0, 0, 2, 0), Line(2, 0, 2, 1), Line(2, 1, 0, 1), Line(0, 1, 0, 0)]
@@ -54,6 +56,23 @@ test "lettering that fills the wall's height can't be raised, and stays centered
 test "a level line may lie along the wall's top edge" {
   expect plan([Line(0, 7, 3, 7)], mm(100), mm(50), area, mm(50)).choice.chosen.sheets[0].lines
     == [Line(0, 2000, 4000, 2000)]
+}
+
+fn Job.plots(self) -> List<(Cell, Text)> {
+  chosen = @choice.chosen
+  chosen.sheets.map(sheet => (sheet.cell, sheet_plot.write(chosen.grid, sheet, 1)))
+}
+
+test "however the lettering is rounded, moving it changes no plot" (
+  small: List<SmallLine>,
+  width: u16,
+  up: u16,
+) {
+  // This line sets the drawing's size to 47 by 41, so few widths enlarge it exactly.
+  drawing = lines_of(small) + [Line(0, 41, 47, 0)]
+  (across, tall) = (Length { units: Int(width) + 1 }, mm(4000))
+  expect plan(drawing, across, tall, area, Length { units: up }).plots()
+    == plan(drawing, across, tall, area).plots()
 }
 
 test "the summary compares the two orientations" {

@@ -246,6 +246,35 @@ fn placings_of(frame: Rect, hung: Map<Text, Rect>) -> List<Text> {
   placings
 }
 
+// Lettering that's 500 mm high leaves this many units free on a wall of 800 mm.
+const spare_height = 12_000
+
+type Height = Int where 0 <= it <= spare_height
+
+test "with --bottom, the very same plots hang with their lowest ink at that height" (
+  moves: List<Move>,
+  is_fed_sideways: Bool,
+  up: Height,
+) with scenarios {
+  wall = Rect { left: 0, bottom: 0, right: 20_000, top: 32_000 }
+  options = "--width 500mm --height 800mm {each("", "--join all")}"
+  scenarios.run(main.main, autostart: false, () => {
+    moved = "{options} --bottom {F64(up) / 40.0}mm"
+    sheets = plot_and_hang(plot_of(moves), moved, Point(0, up), is_fed_sideways)
+    expect geometry.bounds(sheets.flat_map(sheet => sheet.lettering))
+      == Rect { ..wall, bottom: up, top: up + 20_000 }
+    expect_on_map(plotted_map(), wall, sheets)
+    expect_on_map(screen_map(), wall, sheets)
+
+    centered = save_pattern(plot_of(moves), options, is_fed_sideways, "centered")
+    names = sheets.map(sheet => sheet.name())
+    expect names == centered.map(row => copy row.cut(' ').0)
+    for name in names {
+      expect read_file("job/{name}.plt") == read_file("centered/{name}.plt")
+    }
+  })
+}
+
 data AssemblyMap { lettering: List<Line>, guides: List<Line> }
 
 fn plotted_map() -> AssemblyMap {
