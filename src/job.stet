@@ -74,6 +74,17 @@ spec fn is_moved_to(bottom: Length, moved: [Line], lines: [Line], wall: Rect) ->
     and any around: Rect { around.is_bounds_of(moved) and around.bottom == bottom.units }
 }
 
+// Whether all the lettering on the job's sheets is on the wall, and the lowest is at any `bottom`.
+pub spec fn Job.has_ink_in_place(self) -> Bool {
+  any ink: Rect {
+    @choice.chosen.has_ink_within(ink)
+      and @wall.left <= ink.left <= ink.right <= @wall.right
+      and @wall.bottom <= ink.bottom <= ink.top <= @wall.top
+      and @choice.chosen.has_ink_at_height(ink.bottom)
+      and (@bottom is none or @bottom?.units == ink.bottom)
+  }
+}
+
 pub fn plan(
   drawing: [Line],
   width: Length?,
@@ -84,6 +95,8 @@ pub fn plan(
   claim if succeeds {
     result.is_of(drawing, area) and is_wall(result.wall, width, height) and result.bottom == bottom
   }
+
+  claim if succeeds { result.has_ink_in_place() }
 
   // A drawing with a line in it is never refused for a wall that has both its sides, unless it's
   // set too high.

@@ -80,6 +80,7 @@ fn run(options: Options) {
     (last plot_reader.read returned drawing and saved.is_of(drawing, area))
       and job.is_wall(saved.wall, options.width, options.height)
       and saved.bottom == options.bottom
+      and saved.has_ink_in_place()
       and area.width + 2 * options.margin.units == options.paper.width.units
       and area.height + 2 * options.margin.units == options.paper.height.units
       and area.overlap == options.overlap.units

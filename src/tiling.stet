@@ -30,6 +30,15 @@ pub fn choose(drawing: [Line], area: PlotArea) -> Choice {
     nothing_is_lost(result.chosen, drawing, area)
   }
 
+  // Cutting and rounding neither spread the ink nor change the height of its lowest point.
+  claim if result.chosen.grid.covered.is_up_to(max_units) {
+    result.chosen.has_ink_within(result.chosen.grid.covered)
+      and result.chosen.has_ink_at_height(result.chosen.grid.covered.bottom)
+  } by {
+    nothing_is_lost(result.chosen, drawing, area)
+    ink_keeps_its_bounds(result.chosen, drawing, result.chosen.grid.covered)
+  }
+
   // Both counts are the true ones.
   claim result.chosen.is_of(drawing, area) and result.other.is_of(drawing, area)
   claim result.chosen.grid.orientation != result.other.grid.orientation
@@ -89,6 +98,18 @@ spec fn Tiling.shows(self, line: Line, place: Place) -> Bool {
 pub spec fn shows_all(tiling: Tiling, drawing: [Line]) -> Bool {
   every line in drawing {
     every place: Place { tiling.shows(line, place) }
+  }
+}
+
+pub spec fn Tiling.has_ink_within(self, around: Rect) -> Bool {
+  every sheet in @sheets {
+    every piece in sheet.lines { around.has_line(piece) }
+  }
+}
+
+pub spec fn Tiling.has_ink_at_height(self, height: Int) -> Bool {
+  any sheet in @sheets {
+    any piece in sheet.lines { piece.from.y == height or piece.to.y == height }
   }
 }
 

@@ -82,3 +82,17 @@ proof fn place_is_shown(tiling: Tiling, line: Line, place: Place) {
     clipping.cut_exists(place, line, window)
   }
 }
+
+proof fn ink_keeps_its_bounds(tiling: Tiling, drawing: [Line], around: Rect) {
+  require around.is_bounds_of(drawing), shows_only(tiling, drawing), shows_all(tiling, drawing)
+  claim tiling.has_ink_within(around)
+  claim tiling.has_ink_at_height(around.bottom)
+
+  prove every line in drawing {
+    tiling.has_ink_at_height(line.from.y) and tiling.has_ink_at_height(line.to.y)
+  } by {
+    // A sheet that covers an end of a line has that very point.
+    prove tiling.shows(line, Place { part: 0, whole: 1 })
+    prove tiling.shows(line, Place { part: 1, whole: 1 })
+  }
+}
