@@ -42,6 +42,13 @@ pub fn Rect.has_line(self, line: Line) -> Bool { @has(line.from) and @has(line.t
 
 pub spec fn Rect.is_point(self) -> Bool { @left == @right and @bottom == @top }
 
+pub spec fn Rect.is_raised(self, before: Rect, rise: Int) -> Bool {
+  @left == before.left
+    and @bottom == before.bottom + rise
+    and @right == before.right
+    and @top == before.top + rise
+}
+
 // Whether all its coordinates are from 0 to `limit`.
 pub spec fn Rect.is_up_to(self, limit: Int) -> Bool {
   0 <= @left <= @right <= limit and 0 <= @bottom <= @top <= limit

@@ -54,6 +54,12 @@ pub spec fn Grid.has(self, cell: Cell) -> Bool {
   @across().has(cell.column) and @up().has(cell.row)
 }
 
+pub spec fn Grid.is_raised(self, before: Grid, rise: Int) -> Bool {
+  @covered.is_raised(before.covered, rise)
+    and @area == before.area
+    and @orientation == before.orientation
+}
+
 // Whether the point is in the cell's window.
 pub spec fn Grid.covers(self, cell: Cell, point: Point) -> Bool {
   0 <= point.x - @across().start_of(cell.column) <= @sheet_width()

@@ -112,3 +112,23 @@ proof fn axis_returns(axis: Axis, low: Int, high: Int) {
   claim axis.ticks_within(low, high) returns _
   claim every tick in 0..=axis.ticks { axis.at(tick) returns _ }
 }
+
+// Cutting rounds the same way at any height.
+pub proof fn cut_is_raised(
+  piece: Line,
+  line: Line,
+  window: Rect,
+  moved: Line,
+  moved_window: Rect,
+  rise: Int,
+) {
+  require is_cut(piece, line, window)
+  require moved.is_raised(line, rise), moved_window.is_raised(window, rise)
+  claim is_cut(piece.raised(rise), moved, moved_window)
+
+  prove every place: Place {
+    place.is_inside(moved, moved_window) == place.is_inside(line, window)
+  }
+
+  prove every place: Place { place.point(moved).y == place.point(line).y + rise }
+}

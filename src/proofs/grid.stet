@@ -36,3 +36,16 @@ pub proof fn some_sheet_is_around(grid: Grid, point: Point) {
 
   prove grid.lays(Cell { row, column }, window) and is_well_inside(point, window, grid.covered)
 }
+
+// A point that moves with its sheet is plotted where it was before.
+pub proof fn moving_keeps_plotted_points(
+  before: Grid,
+  after: Grid,
+  cell: Cell,
+  point: Point,
+  moved: Point,
+) {
+  require moved.x == point.x, after.is_raised(before, moved.y - point.y)
+  require before.window(cell).has(point), after.window(cell).has(moved)
+  claim after.on_plotter(cell, moved) == before.on_plotter(cell, point)
+}

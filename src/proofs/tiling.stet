@@ -96,3 +96,68 @@ proof fn ink_keeps_its_bounds(tiling: Tiling, drawing: [Line], around: Rect) {
     prove tiling.shows(line, Place { part: 1, whole: 1 })
   }
 }
+
+// Once a drawing is moved up or down, each sheet still has every piece that it had, moved by the
+// same distance. Moving it back shows that no sheet or piece was gained.
+pub proof fn moving_keeps_each_piece(
+  before: Tiling,
+  after: Tiling,
+  drawing: [Line],
+  moved: [Line],
+  rise: Int,
+) {
+  require geometry.are_raised(moved, drawing, rise)
+  require before.is_of(drawing, before.grid.area), after.is_of(moved, before.grid.area)
+  require before.grid.covered.is_up_to(max_units), after.grid.covered.is_up_to(max_units)
+  require after.grid.orientation == before.grid.orientation
+  claim after.grid.is_raised(before.grid, rise)
+  claim every sheet in before.sheets {
+    every piece in sheet.lines { after.has_raised(piece, sheet.cell, rise) }
+  }
+
+  bounds_are_raised(after.grid.covered, before.grid.covered, moved, drawing, rise)
+  prove every index, line in drawing {
+    every cell: Cell, piece: Line {
+      if belongs_on(piece, line, before.grid, cell) { after.has_raised(piece, cell, rise) }
+    }
+  } by {
+    piece_is_raised(before.grid, after, line, moved[index], piece, cell, rise)
+  }
+}
+
+spec fn Tiling.has_raised(self, piece: Line, cell: Cell, rise: Int) -> Bool {
+  any sheet in @sheets {
+    sheet.cell == cell and any moved in sheet.lines { moved.is_raised(piece, rise) }
+  }
+}
+
+proof fn bounds_are_raised(after: Rect, before: Rect, moved: [Line], drawing: [Line], rise: Int) {
+  require geometry.are_raised(moved, drawing, rise)
+  require before.is_bounds_of(drawing), after.is_bounds_of(moved)
+  claim after.is_raised(before, rise)
+}
+
+proof fn piece_is_raised(
+  grid: Grid,
+  after: Tiling,
+  line: Line,
+  moved: Line,
+  piece: Line,
+  cell: Cell,
+  rise: Int,
+) {
+  require belongs_on(piece, line, grid, cell), after.has_all_of(moved)
+  require moved.is_raised(line, rise), after.grid.is_raised(grid, rise)
+  require grid.covered.is_up_to(max_units), after.grid.covered.is_up_to(max_units)
+  claim after.has_raised(piece, cell, rise)
+
+  prove every window: Rect {
+    if grid.lays(cell, window) and is_cut(piece, line, window) {
+      belongs_on(piece.raised(rise), moved, after.grid, cell)
+    }
+  } by {
+    raised = Rect { ..window, bottom: window.bottom + rise, top: window.top + rise }
+    clipping.cut_is_raised(piece, line, window, moved, raised, rise)
+    prove after.grid.lays(cell, raised)
+  }
+}
