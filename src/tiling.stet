@@ -35,7 +35,6 @@ pub fn choose(drawing: [Line], area: PlotArea) -> Choice {
     result.chosen.has_ink_within(result.chosen.grid.covered)
       and result.chosen.has_ink_at_height(result.chosen.grid.covered.bottom)
   } by {
-    nothing_is_lost(result.chosen, drawing, area)
     ink_keeps_its_bounds(result.chosen, drawing, result.chosen.grid.covered)
   }
 

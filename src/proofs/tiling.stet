@@ -115,7 +115,6 @@ pub proof fn moving_keeps_each_piece(
     every piece in sheet.lines { after.has_raised(piece, sheet.cell, rise) }
   }
 
-  bounds_are_raised(after.grid.covered, before.grid.covered, moved, drawing, rise)
   prove every index, line in drawing {
     every cell: Cell, piece: Line {
       if belongs_on(piece, line, before.grid, cell) { after.has_raised(piece, cell, rise) }
@@ -129,12 +128,6 @@ spec fn Tiling.has_raised(self, piece: Line, cell: Cell, rise: Int) -> Bool {
   any sheet in @sheets {
     sheet.cell == cell and any moved in sheet.lines { moved.is_raised(piece, rise) }
   }
-}
-
-proof fn bounds_are_raised(after: Rect, before: Rect, moved: [Line], drawing: [Line], rise: Int) {
-  require geometry.are_raised(moved, drawing, rise)
-  require before.is_bounds_of(drawing), after.is_bounds_of(moved)
-  claim after.is_raised(before, rise)
 }
 
 proof fn piece_is_raised(
@@ -158,6 +151,5 @@ proof fn piece_is_raised(
   } by {
     raised = Rect { ..window, bottom: window.bottom + rise, top: window.top + rise }
     clipping.cut_is_raised(piece, line, window, moved, raised, rise)
-    prove after.grid.lays(cell, raised)
   }
 }
