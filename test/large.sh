@@ -28,6 +28,14 @@ grep -q '^Sheets: *3 ' summary
 set -- cut/R*.plt
 grep -q "^Sheets: *$# " summary
 
+# Lettering that's moved to the very top of the largest wall keeps its plots.
+printf 'PU0,0;PD7,3,14,0,14,7;' > flag.plt
+largest='--width 26843m --height 26843m --paper 300x200m --join all'
+"$PROGRAM" flag.plt $largest --out centered > summary
+"$PROGRAM" flag.plt $largest --bottom 13421.5m --out raised > summary
+grep -q '^Lettering: *26843000 x 13421500 mm, 13421500 mm up$' summary
+diff -r -x 'map.*' -x hang.txt centered raised
+
 # The example at 300 m, joined into one piece. Each sheet that's saved is in hang.txt once.
 timeout 10 "$PROGRAM" - --width 300m --join all --out joined \
   < "$(dirname "$0")/../examples/chop-bar.plt" > summary
