@@ -55,12 +55,29 @@ The nonblank sheet that's nearest to those already hung always comes next. With 
 first is measured. To save paper, `--join 2` spends at most 2 links on one gap, and when no sheet is that
 near, has you measure the lowest one that's left. `--join 0` gives an order with no links.
 
+## Choosing the lettering's height on the wall
+
+The lettering is centered, unless `--bottom` says how far its lowest ink is above the wall's bottom edge:
+
+    $ tmp/main examples/chop-bar.plt --width 4m --height 3m --bottom 2.1m --out tmp/over-door
+    Wall:       4000 x 3000 mm
+    Lettering:  4000 x 683.75 mm, 2100 mm up
+    Sheets:     67 portrait (landscape would take 74)
+    Layout:     3 rows by 25 columns, with 8 left blank
+
+It only moves up or down, and the sheets move with it. The maps and hang.txt give their new places,
+and the sheets' plots don't change, so any that you've already plotted still serve.
+
+A height that would put the lettering's top above the wall is refused, and the message gives the
+highest that fits: 2316.25mm here, or 0mm for lettering that fills the wall's height.
+
 ## Options
 
 | Option | Default | Meaning |
 |-|-|-|
 | `--out`, `-o` | | A new or empty folder for the pattern |
 | `--width`, `--height` | | The wall, or the part of it to paint. Give one and the other follows. With both, the lettering is as large as fits, and centered |
+| `--bottom` | centered | The height of the lettering's lowest ink above the wall's bottom edge, which may be `0mm`. It needs both `--width` and `--height` |
 | `--paper` | `a4` | `a4` to `a1`, `letter`, `tabloid`, or a size such as `900x600mm`, whose first side is the one along the plotter's x axis |
 | `--margin` | `15mm` | The edge of the paper that the pen can't reach |
 | `--overlap` | `20mm` | How much of the drawing neighbors share: from 5 mm to a third of the short side inside the margins |
@@ -106,7 +123,9 @@ Positions are right to the nearest plotter unit (0.025 mm) at each of two steps,
 | **The chosen orientation needs no more nonblank sheets than the other.** Both counts have each nonblank sheet once, and no blank one | `choose` |
 | **The hanging order has each nonblank sheet and each link once.** Links are only at blank places. Each sheet is measured, or has two marks in common with the earlier sheet that it's hung from. With `--join all`, only the first is measured | `hanging.order`, `Job.links`, `marks_meet_on_that_side` |
 | Joining changes neither the orientation nor any nonblank sheet's lettering or marks | `Job.join`, main.stet |
-| The lettering is as large as fits the wall, is centered, and isn't stretched or mirrored. The wall has the sides that you gave | `scale.fit`, `job.plan` |
+| The lettering is as large as fits the wall, is all on the wall, and isn't stretched or mirrored. It's centered, except that `--bottom` moves it straight up or down. The wall has the sides that you gave | `scale.fit`, `job.plan` |
+| **With `--bottom`, the lowest lettering on the sheets is at exactly that height** | `job.plan`, main.stet |
+| With the paper turned the same way, moving the lettering up or down leaves each piece of it on the same sheet, at the same place on the paper | `moving_keeps_each_piece`, `moving_keeps_plotted_points` |
 | No sheet's plot, nor map.plt, sends the pen outside the margins, even lifted. That's checked as it runs, too | `write_page`, `assembly_map.plot`, `plot_writer.write` |
 | A run that succeeds has handed over every sheet's and link's plot under its own name, a file for each of the three maps, and with `--join`, a hang.txt that has one line for each step of the order. It saves one folder, and never asks to replace one that has files in it | main.stet |
 
@@ -122,6 +141,9 @@ Only tested:
   compared with a slow version that looks at every pair of sheets.
 - **The wording and measurements of hang.txt,** which is followed line by line for generated drawings,
   and that a nonblank sheet's plot has the very same bytes with `--join` as without.
+- **That `--bottom` changes no byte of a sheet's or a link's plot,** which also takes the same
+  orientation, marks, name and order of strokes.
+- Which heights a run accepts for `--bottom`, and that the maps and hang.txt move with the sheets.
 - **The guides' looks:** the marks' size and diamonds, the font, and where a name sits on its sheet.
 - The wall's other side when only one is given, that landscape wins a tie, and the printed summary.
 - **Saving.** The files hold what was handed over. A pattern's folder is saved whole or not at all,
