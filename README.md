@@ -114,40 +114,46 @@ The proofs run from the lines that were read to the text of each sheet that's ha
 saved. They cover every run that gets that far, and don't rule out a panic or running out of memory.
 Positions are right to the nearest plotter unit (0.025 mm) at each of two steps, scaling and clipping.
 
+Two gaps apply to the whole table. Turning your file into instructions, and following each in turn, is
+only tested. So are the places that map.txt and hang.txt print: the proofs take each sheet to be hung
+where the program planned it.
+
 | What's proved | Where it's claimed |
 |-|-|
-| **Clipping never draws where the pen was lifted.** An instruction that's followed with the pen lifted leaves no ink, and one with the pen down adds just its own lines. A sheet's plot draws only pieces of the enlarged lines, its marks and its name | `Plotter.follow`, `tile`, `sheet_plot.write` |
-| **No dashed line is plotted solid.** While a dashed or dotted line type is in force, an instruction is refused or adds no ink | `Plotter.follow` |
-| **No lettering is missing.** Every place on every line is on some plotted sheet. Each sheet has all of each line that it covers, unless that's a single point on an edge that a neighbor reaches past | `clip`, `tile`, `choose` |
+| **Clipping never draws where the pen was lifted.** A move with the pen lifted, or put away by `SP0`, leaves no ink. One with the pen down adds just its own lines. A sheet's plot draws only pieces of the enlarged lines, its marks and its name | `Plotter.follow`, `tile`, `sheet_plot.write` |
+| **No dashed line is plotted solid.** While a dashed or dotted line type is in force, an instruction is refused or adds no ink. That a refusal stops the run is only tested | `Plotter.follow` |
+| **No lettering is missing.** Every part of every line that was read is on some plotted sheet. Each sheet has all the lettering that it covers, except that a single point on its edge is left to the neighbor that overlaps there | `clip`, `tile`, `choose` |
 | **Matching marks on neighboring sheets have identical wall coordinates,** in whole plotter units. Each sheet's plot has a cross at each of its four marks' places | marks.stet, `sheet_plot.write` |
-| **The chosen orientation needs no more nonblank sheets than the other.** Both counts have each nonblank sheet once, and no blank one | `choose` |
+| **The chosen orientation needs no more nonblank sheets than the other.** Both counts are exact, for sheets laid from the lettering's bottom left corner. A sheet counts even if its only lettering is in an overlap | `choose` |
 | **The hanging order has each nonblank sheet and each link once.** Links are only at blank places. Each sheet is measured, or has two marks in common with the earlier sheet that it's hung from. With `--join all`, only the first is measured | `hanging.order`, `Job.links`, `marks_meet_on_that_side` |
 | Joining changes neither the orientation nor any nonblank sheet's lettering or marks | `Job.join`, main.stet |
 | The lettering is as large as fits the wall, is all on the wall, and isn't stretched or mirrored. It's centered, except that `--bottom` moves it straight up or down. The wall has the sides that you gave | `scale.fit`, `job.plan` |
 | **With `--bottom`, the lowest lettering on the sheets is at exactly that height** | `job.plan`, main.stet |
 | With the paper turned the same way, moving the lettering up or down leaves each piece of it on the same sheet, at the same place on the paper | `moving_keeps_each_piece`, `moving_keeps_plotted_points` |
 | No sheet's plot, nor map.plt, sends the pen outside the margins, even lifted. That's checked as it runs, too | `write_page`, `assembly_map.plot`, `plot_writer.write` |
-| A run that succeeds has handed over every sheet's and link's plot under its own name, a file for each of the three maps, and with `--join`, a hang.txt that has one line for each step of the order. It saves one folder, and never asks to replace one that has files in it | main.stet |
+| A run that succeeds has asked to save every sheet's and link's plot under its own name, the three maps, and with `--join`, hang.txt. It saves one folder, and never asks to replace one that has files in it | main.stet |
 
 Only tested:
-- **Reading text:** splitting a plot file into instructions, numbers and texts and following each in
-  turn, which files are accepted or refused, and the options' lengths, paper sizes and `--join`. That
-  includes refusing a file that's cut off, and that a comment or set-up that's passed over changes
-  nothing.
+- **Reading text:** the plot file, and the options' lengths, paper sizes and `--join`. That includes
+  which files are refused, such as one that's cut off, and that a comment or set-up that's passed over
+  changes nothing.
 - **The assembly map.** The saved sheets of generated drawings are hung by their marks where map.txt
   says, and compared with the drawing. Then map.plt and map.svg are compared with those sheets: the
   lettering, and each sheet's corners and name.
 - **Which sheet is hung next,** where its links go, and when a gap is too long for them. The order is
   compared with a slow version that looks at every pair of sheets.
-- **The wording and measurements of hang.txt,** which is followed line by line for generated drawings,
-  and that a nonblank sheet's plot has the very same bytes with `--join` as without.
-- **That `--bottom` changes no byte of a sheet's or a link's plot,** which also takes the same
-  orientation, marks, name and order of strokes.
+- **What hang.txt says.** It's proved to be written from the hanging order, step by step, but not that
+  each step comes out as one line with the right names and measurements. Tests follow it line by line
+  for generated drawings.
+- **That sheets you've already plotted still serve.** `--bottom` doesn't turn the paper or change a byte
+  of a sheet's or a link's plot, and `--join` changes no byte of a nonblank sheet's.
 - Which heights a run accepts for `--bottom`, and that the maps and hang.txt move with the sheets.
 - **The guides' looks:** the marks' size and diamonds, the font, and where a name sits on its sheet.
-- The wall's other side when only one is given, that landscape wins a tie, and the printed summary.
+- The wall's other side when only one is given, that landscape wins a tie, the printed summary and
+  the exit codes.
 - **Saving.** The files hold what was handed over. A pattern's folder is saved whole or not at all,
   through simulated crashes, power cuts and two runs at once, and overwrites nothing.
 
-The proofs take it that a plotter draws a straight line for `PD`, and nothing for `PU`, and that its
-0,0 is at the margins' corner. No plot has been tried on a real plotter.
+The proofs take it that a plotter draws a straight line for `PD`, and nothing for `PU`, that it has 40
+units to the millimetre, and that its 0,0 is at the margins' corner. No plot has been tried on a real
+plotter.
