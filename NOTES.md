@@ -1,9 +1,7 @@
 # Notes
 
 ## Open questions
-- What should a `--bottom` do that would put the lettering's top above the wall? The ticket sets no
-  limit, but rule 5 says that the lettering fits, and the ticket lets it be neither shrunk nor set
-  lower. So for now it's refused.
+None.
 
 ## Rules that must always hold
 1. No sheet has a line of lettering where the pen was lifted in my drawing.
