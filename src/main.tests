@@ -34,6 +34,25 @@ test "a letter is enlarged onto three sheets, and the blank one isn't written" w
   })
 }
 
+test "map.txt says to cut off any margin, and to pin the marks together" with scenarios {
+  with_tool(() => {
+    (option, cutting) = each(
+      ("", "Cut the 15 mm margin off each edge that will lie over another sheet.\n"),
+      (
+        "--margin 0.5in",
+        "Cut the 12.7 mm margin off each edge that will lie over another sheet.\n",
+      ),
+      ("--margin 0mm", ""),
+    )
+
+    expect run_command("l.plt --width 40cm -o job {option} {each("", "--join all")}").exit_code == 0
+    paragraphs = saved("job/map.txt").split_text("\n\n").map(paragraph => copy paragraph)
+    expect paragraphs[1].starts_with("R1C1 is at the bottom left.")
+    expect paragraphs[2] == "{cutting}Push a pin through the centers of matching marks."
+    expect paragraphs[3].starts_with("Every position is from")
+  })
+}
+
 test "a point that's given twice doesn't add a sheet, or turn the paper" with scenarios {
   with_tool(() => {
     plot = "PU13,5;PD-19,20,-3,-15;{each("", "PD-3,-15;")}PU;"
