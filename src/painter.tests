@@ -166,6 +166,37 @@ fn HungSheet.covers(self, point: Point) -> Bool {
     and @frame.bottom - 400 <= point.y <= @frame.top + 400
 }
 
+type Margin = Int where 0 <= it <= 3000  // Any more leaves too little of A4 for the overlap.
+
+test "a sheet that's cut as map.txt says has no blank edge to hide lettering, and loses no ink" (
+  margin: Margin,
+  is_fed_sideways: Bool,
+) with scenarios {
+  (width, height) = if is_fed_sideways { (210, 297) } else { (297, 210) }
+  options = "--paper {width}x{height}mm --margin {F64(margin) / 40.0}mm {each("", "--join 0")}"
+  scenarios.run(main.main, autostart: false, () => {
+    // These two strokes run right across the first sheet, and on to its neighbors.
+    command = "- --width 300mm {options} --mark-pen 2 -o job"
+    expect run_command(command, input: "PU0,1;PD0,0,1,0;").exit_code == 0
+    plot = read_file("job/R1C1.plt") else panic("the corner has a plot")
+    ink = geometry.bounds(plotted(plot.cut_text("SP2;").0))
+    cut = width_to_cut()
+    expect (40 * width - 2 * cut, 40 * height - 2 * cut) == (ink.width(), ink.height())
+  })
+}
+
+// How many units map.txt has the painter cut off an edge.
+fn width_to_cut() -> Int {
+  list = read_file("job/map.txt") else panic("the list was saved")
+  (_, some(rest)) = list.cut_text("Cut the ") else return 0
+  in_units(rest.cut_text(" mm").0)
+}
+
+fn in_units(millimetres: Str) -> Int {
+  length = millimetres.to_float() else panic("a length is a number")
+  (40.0 * length).round().to_int() else panic("a length is finite")
+}
+
 test "both maps show the hung sheets' lettering, and name each sheet at its place" (
   moves: List<Move>,
   is_fed_sideways: Bool,
