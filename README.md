@@ -16,7 +16,7 @@ Build it with `stet build`, which writes the command to tmp/main. Then:
 | R1C1.plt, R1C2.plt, … | A plot for each nonblank sheet and each link, by row and column from the bottom left |
 | map.plt | The assembly map, to plot on one sheet |
 | map.svg | The same map, to look over in a browser before you use any paper |
-| map.txt | Where every mark goes on the wall |
+| map.txt | How to put the sheets together, and where every mark goes on the wall |
 | hang.txt | The order to hang the sheets in, if you gave `--join` |
 
 Load every sheet into the plotter the same way, since the plots are already turned to suit. A named
@@ -25,6 +25,12 @@ Hang each sheet with its name upright at the bottom, and overlap it with its nei
 diamond marks meet. Where blank sheets leave a gap, as between two words, measure the next sheet's
 place from map.txt, or join the pattern. For a large job, use map.svg, which can be zoomed: map.plt is
 always one sheet, so its names get too small to read.
+
+As you overlap the sheets:
+1. **Cut the margin off each edge that will lie over another sheet.** It's blank, so it would hide that
+   sheet's lettering. map.txt gives its width, and with `--margin 0mm` there's nothing to cut.
+2. **Push a pin through the centers of matching marks.** The top sheet covers the mark beneath, so the
+   pin is how you know that they meet.
 
 ## Hanging a joined pattern
 
@@ -139,7 +145,8 @@ Only tested:
   changes nothing.
 - **The assembly map.** The saved sheets of generated drawings are hung by their marks where map.txt
   says, and compared with the drawing. Then map.plt and map.svg are compared with those sheets: the
-  lettering, and each sheet's corners and name.
+  lettering, and each sheet's corners and name. The margin that map.txt says to cut off is compared
+  with a sheet's blank edges.
 - **Which sheet is hung next,** where its links go, and when a gap is too long for them. The order is
   compared with a slow version that looks at every pair of sheets.
 - **What hang.txt says.** It's proved to be written from the hanging order, step by step, but not that

@@ -75,7 +75,7 @@ fn report(exit_code: u8, message: Str) -> u8 {
 
 fn run(options: Options) {
   // The job that's saved is of the drawing that was read, on the wall and paper that were given.
-  claim before save(_, saved, mark_pen) {
+  claim before save(_, saved, margin, mark_pen) {
     area = saved.choice.chosen.grid.area
     (last plot_reader.read returned drawing and saved.is_of(drawing, area))
       and job.is_wall(saved.wall, options.width, options.height)
@@ -84,6 +84,7 @@ fn run(options: Options) {
       and area.width + 2 * options.margin.units == options.paper.width.units
       and area.height + 2 * options.margin.units == options.paper.height.units
       and area.overlap == options.overlap.units
+      and margin == options.margin
       and mark_pen == options.mark_pen
       and saved.is_joined(options.join)
   }
@@ -95,7 +96,7 @@ fn run(options: Options) {
     fail Failure.bad_request(problem.message)
   }
 
-  save(options.out.path(), planned, options.mark_pen) catch e {
+  save(options.out.path(), planned, options.margin, options.mark_pen) catch e {
     advice = if e.code == "exists" { ": give --out a new or empty folder" } else { "" }
     fail Failure.not_saved("can't create {options.out.text()}: {e}{advice}")
   }
@@ -124,7 +125,7 @@ fn read_drawing(plot: cli.FileOrDash) -> List<Line> {
 }
 
 // The folder appears whole or not at all, so sheets of two different jobs are never mixed.
-fn save(folder: Path, planned: Job, mark_pen: PenNumber) {
+fn save(folder: Path, planned: Job, margin: Length, mark_pen: PenNumber) {
   spec chosen = planned.choice.chosen
   proved require every sheet in chosen.sheets { chosen.grid.covers_all(sheet.cell, sheet.lines) }
 
@@ -175,7 +176,7 @@ fn save(folder: Path, planned: Job, mark_pen: PenNumber) {
   file_trees.save_tree_with(folder, settings, (edit tree) => {
     add_file(edit tree, "map.plt", assembly_map.plot(planned, mark_pen))
     add_file(edit tree, "map.svg", assembly_map.svg(planned).text())
-    add_file(edit tree, "map.txt", assembly_list.write(planned))
+    add_file(edit tree, "map.txt", assembly_list.write(planned, margin))
     if planned.order is some(order) {
       add_file(edit tree, "hang.txt", hanging_list.write(tiling.grid, order))
     }
