@@ -104,6 +104,32 @@ test "a plot that's cut off in a comment gives no pattern" with scenarios {
   })
 }
 
+test "inch marks in comments don't swallow the stroke between them" with scenarios {
+  with_tool(() => {
+    plot = `CO "12"";PU0,0;PD1000,500;CO "6"";PU2000,0;PD3000,500;`
+    advice = "a quote inside a text has to be written twice"
+    expect run_command("- --width 1m -o job", input: plot)
+      == refused(1, "-:1:31: this comes straight after a closing quote: {advice}")
+    expect read_file("job/map.txt") is none
+  })
+}
+
+const summary_of_both_strokes = """
+  Wall:       1000 x 166.675 mm
+  Lettering:  1000 x 166.675 mm
+  Sheets:     4 landscape (portrait would take 6)
+  Layout:     1 row by 4 columns, with 0 left blank
+
+  """
+
+test "an inch mark that's written twice is passed over with its comment" with scenarios {
+  with_tool(() => {
+    plot = `BP1"a",5;CO "12""";PU0,0;PD1000,500;CO "6""" 5;PU2000,0;PD3000,500;`
+    expect run_command("- --width 1m --margin 12.5mm -o job", input: plot)
+      == CommandResult { stdout: summary_of_both_strokes }
+  })
+}
+
 test "a line end will do for a plot's last semicolon" with scenarios {
   with_tool(() => {
     summary = """
