@@ -138,6 +138,33 @@ test "a text that's never closed is cut off" {
     == "1:7 the file looks cut off: {name}'s text is never closed"
 }
 
+const stray_quote =
+  "this comes straight after a closing quote: a quote inside a text has to be written twice"
+
+test "two sizes with bare inch marks never hide the instructions between them" (
+  between: List<Step>,
+  first: i8,
+  second: i8,
+) {
+  name = each("CO", "BP1,")
+  start = "{name}\"{first}\"\";{between.map(step => step.text).join(";")}\n{name}\""
+  expect refusal("{start}{second}\"\";PD1,2;") == "2:{name.size + 2} {stray_quote}"
+}
+
+test "straight after any text, just a digit, a sign or a point is taken for a stray quote" {
+  text = each("", "a", `12""`, `""5`, "7;PD", `a" "b`)
+  start = "{each("CO", "bp", "BP1", `BP1,"a",2,`)}\"{text}\""
+  for code in 0..128 {
+    next = Char(u8(code))
+    expect (refusal("{start}{next}5\";PD1,2;") == "1:{start.size + 1} {stray_quote}")
+      == (next is '0'..='9' | '+' | '-' | '.')
+  }
+
+  for separator in [" ", ",", "\t", "\r\n"] {
+    expect read("{start}{separator}5;PD1,2;") == read("PD1,2;")
+  }
+}
+
 test "a zero byte in a text is damage" {
   expect refusal("PD1,2;{each("CO", "BP")}\"a\u{0}{each("\"", "b\";PD3,4;", "b")}")
     == "1:11 the file is damaged: it has zero bytes before its end"
