@@ -106,6 +106,10 @@ their effect off. `BP` does what `PG` and then `IN` do.
 A text runs over semicolons and line ends, and two quotes together stand for one. A text that's never
 closed is refused as cut off.
 
+A quote inside a text, such as an inch mark, has to be written twice: `CO "12"""`. A digit, a sign or a
+decimal point straight after a closing quote suggests that one wasn't, and is refused with its line and
+column. That can't catch them all: other stray quotes can still hide the instructions between them.
+
 `LT` with numbers makes lines dashed or dotted, until `LT` alone, `IN`, `DF` or `BP`. An instruction
 that leaves ink meanwhile, even a dot, is refused with its line and column. So is any that isn't named
 here, such as an arc or a label, so export lettering as outlines made of solid, straight lines.

@@ -290,9 +290,7 @@ fn Instruction.read_parameters(edit self, edit scanner: Scanner) {
     if number_start.has(byte) {
       @add_number(edit scanner)
     } else if @name is "CO" | "BP" and scanner.eat(quote) {
-      // A text isn't kept, so two quotes together can be read as ending one and starting another.
-      _ = scanner.eat_until_text(quote)
-      @has_unclosed_text = not scanner.eat(quote)
+      @skip_text(edit scanner)
     } else {
       return
     }
@@ -300,6 +298,18 @@ fn Instruction.read_parameters(edit self, edit scanner: Scanner) {
     @end = scanner.offset()
     scanner.skip_while(blanks)
     if scanner.eat(",") { scanner.skip_while(blanks) }
+  }
+}
+
+// A text isn't kept, so two quotes together can be read as ending one and starting another.
+fn Instruction.skip_text(edit self, edit scanner: Scanner) {
+  _ = scanner.eat_until_text(quote)
+  @has_unclosed_text = not scanner.eat(quote)
+
+  // After a bare inch mark, as in "12"", the quote that should open the next text closes this one.
+  if scanner.peek_byte() is some(byte) and number_start.has(byte) {
+    advice = "a quote inside a text has to be written twice"
+    fail scanner.error("this comes straight after a closing quote: {advice}")
   }
 }
 

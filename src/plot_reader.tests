@@ -124,7 +124,7 @@ test "nothing in a text is an instruction" {
     `"PD9,9;"`,
     " \"PU;\r\nCI9\u{1b}.B5\"",
     `1,"Chop ""PD9,9;"" bar",5,1`,
-    `"","""" "Ɔdɔ"99999999999999999999`,
+    `"","""" "Ɔdɔ" 99999999999999999999`,
   )
   expect read("PD1,2;CO{parameters}{each("", ";")}PA3,4;") == read("PD1,2,3,4;")
   expect read("PD1,2;co{parameters}") == read("PD1,2;")
