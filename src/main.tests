@@ -130,6 +130,31 @@ test "an inch mark that's written twice is passed over with its comment" with sc
   })
 }
 
+test "Ctrl-Z bytes in place of a PU don't join two strokes" with scenarios {
+  with_tool(() => {
+    plot = "PU0,0;PD1000,0;\u{1a}\u{1a}\u{1a}PA2000,500;PD3000,500;"
+    expect run_command("- --width 1m -o job", input: plot)
+      == refused(1, "-:1:16: the file is damaged: it has Ctrl-Z bytes before its end")
+    expect read_file("job/map.txt") is none
+  })
+}
+
+test "a line end after Ctrl-Z doesn't make a cut number look whole" with scenarios {
+  with_tool(() => {
+    expect run_command("- --width 1m -o job", input: "IN;PU0,0;PD4000,0,4000,10\u{1a}\u{1a}\n")
+      == refused(1, "-:1:10: the file looks cut off: if it's whole, add a semicolon to end this PD")
+    expect read_file("job/map.txt") is none
+  })
+}
+
+test "Ctrl-Z and zero bytes may pad a whole plot together" with scenarios {
+  with_tool(() => {
+    plot = "PU0,0;PD1000,0;PU;PA2000,500;PD3000,500\r\n\u{1a}\u{0}\u{1a}\n"
+    expect run_command("- --width 1m -o job", input: plot)
+      == CommandResult { stdout: summary_of_both_strokes }
+  })
+}
+
 test "a line end will do for a plot's last semicolon" with scenarios {
   with_tool(() => {
     summary = """
