@@ -230,11 +230,37 @@ test "two strokes aren't joined up when the PU between them has been zeroed" {
     == "1:7 the file is damaged: it has zero bytes before its end"
 }
 
-test "any zeroed stretch before a file's last instruction is refused" {
-  for end in 1..=two_strokes.size - "PU;".size {
+test "any blanked stretch before a file's last instruction is damage, from its first byte" {
+  plot = each("", "\u{1b}.I81;;17:BP1,\"a\nb\";\r\nCO\"12\"\"\";\n") + two_strokes
+  (first, kind) = each(("\u{0}", "zero"), ("\u{1a}", "Ctrl-Z"))
+  later = each("\u{0}", "\u{1a}")
+  for end in 1..=plot.size - "PU;".size {
     for start in 0..end {
-      zeros = "\u{0}".repeat(end - start)
-      expect refusal("{two_strokes[..start]}{zeros}{two_strokes[end..]}") != "accepted"
+      lines = plot[..start].split('\n').list()
+      place = "{lines.size}:{lines[lines.size - 1].size + 1}"
+      expect refusal("{plot[..start]}{first}{later.repeat(end - start - 1)}{plot[end..]}")
+        == "{place} the file is damaged: it has {kind} bytes before its end"
+    }
+  }
+}
+
+test "no control character in place of a PU is passed over, but a tab or a line end" {
+  byte = Char(u8(each(0..32)))
+  expect (refusal("PD9,0;{byte}{byte}{byte}PA0,9;PD9,9;") == "accepted")
+    == (byte is '\t' | '\r' | '\n')
+}
+
+fn drawing_of(plot: Str) -> List<Line>? {
+  read(plot) catch _ { return none }
+}
+
+test "Ctrl-Z bytes give the same drawing as zero bytes in their place, or both are refused" {
+  pieces = ["\u{1a}", "\u{0}", ";", "\n", "PU", "PD3,4", "5", "CO\"", "\"", "\u{1b}."]
+  pairs = pieces.flat_map(first => pieces.map(second => "{first}{second}"))
+  for start in pairs {
+    for end in pairs {
+      plot = "PD1,2{start}{end}"
+      expect drawing_of(plot) == drawing_of(plot.replace("\u{1a}", "\u{0}"))
     }
   }
 }
