@@ -15,9 +15,11 @@ const number_start = ascii_set("+-.0123456789")
 const blanks = ascii_set(" \t\r\n")
 const endings = ascii_set(";\r\n")
 const serial_settings = ascii_set("0123456789;")
+const between_instructions = ascii_set("; \t\r\n")
 
 // Old programs pad a file with NUL or Ctrl-Z.
-const between_instructions = ascii_set("; \t\r\n\u{0}\u{1a}")
+const padding_start = ascii_set("\u{0}\u{1a}")
+const padding_bytes = ascii_set("\u{0}\u{1a}; \t\r\n")
 
 data Instruction {
   name: Text,
@@ -54,7 +56,7 @@ table Refusal  | message: Str {
 
 // Returns the lines in the order they're drawn, with their coordinates in steps.
 pub fn read(text: Str) -> List<Line> {
-  (plot, padding) = text.trim_prefix("\u{feff}").cut('\u{0}')
+  plot = without_padding(text.trim_prefix("\u{feff}"))
   var scanner = scan.new(plot)
   var plotter = Plotter { pen: Pen() }
   var latest: Instruction? = none
@@ -64,11 +66,6 @@ pub fn read(text: Str) -> List<Line> {
     }
 
     latest = instruction
-  }
-
-  // Zeros with more of the plot after them may stand where a PU was.
-  if padding is some(rest) and rest.skip(0, between_instructions) < rest.size {
-    fail scanner.error_at(plot.size, "the file is damaged: it has zero bytes before its end")
   }
 
   if latest is some(last) and last.has_unclosed_text {
@@ -81,6 +78,18 @@ pub fn read(text: Str) -> List<Line> {
   }
 
   plotter.pen.ink
+}
+
+fn without_padding(file: Str) -> Str {
+  start = file.find_in(padding_start) else return file
+
+  // With more of the plot after them, these bytes may stand where a PU was.
+  if file.skip(start, padding_bytes) < file.size {
+    kind = if file[start] == 0 { "zero" } else { "Ctrl-Z" }
+    fail scan.new(file).error_at(start, "the file is damaged: it has {kind} bytes before its end")
+  }
+
+  file[..start]
 }
 
 // Whether there's a semicolon or a line end in what follows the last instruction. The semicolons

@@ -187,7 +187,7 @@ test "a comment, or set-up that's passed over, changes nothing between any two i
 ) {
   plain = read(every_state)
   var extras = never_moving_ink.map(name => "{name}{number / 2},1")
-  extras.push("CO\"{remark.replace(`"`, `""`).replace("\u{0}", "")}\"")
+  extras.push("CO\"{remark.replace(`"`, `""`).replace("\u{0}", "").replace("\u{1a}", "")}\"")
   for at, byte in every_state.bytes {
     if byte != ' ' { continue }
     for extra in extras {
@@ -309,7 +309,7 @@ test "wherever a file is cut, it's refused or has only the first lines of the wh
 
     strokes = read("{whole};").filter(line => not line.is_dot())
     for size in 0..=whole.size {
-      for padding in ["", " \t", "\u{1a}", "\u{0}\r\n"] {
+      for padding in ["", " \t", "\u{1a}", "\u{1a}\n", "\u{0}\r\n"] {
         lines = read("{whole[..size]}{padding}") catch _ { continue }
         kept = lines.filter(line => not line.is_dot())
         expect kept == strokes.first_items(kept.size)
@@ -321,12 +321,22 @@ test "wherever a file is cut, it's refused or has only the first lines of the wh
 test "a last move is whole just if a semicolon or a line end comes after it" {
   name = each("PU", "PD", "PA", "pr")
   plot = "PD1,2;\n{name}{each("", "3,4", "3,4,", "\n3,\r\n4.")}"
-  for ending in [";", "\r", "\n", " \t;", "\u{1a};", "\n\u{0}", ";\u{1b}.M:", "\u{1b}.M:\n"] {
+  for ending in [";", "\r", "\n", " \t;", ";\u{1a}", "\n\u{0}", ";\u{1b}.M:", "\u{1b}.M:\n"] {
     expect read(plot + ending) == read("{plot};SP0;")
   }
 
   advice = "if it's whole, add a semicolon to end this {name.upper_ascii()}"
-  for rest in ["", " ", "\t", "\u{1a}", "\u{0}", "\u{0};\n", "\u{1b}.B", "\u{1b}.I81;;17:"] {
+  for rest in [
+    "",
+    " ",
+    "\t",
+    "\u{1a}",
+    "\u{1a};",
+    "\u{0}",
+    "\u{0};\n",
+    "\u{1b}.B",
+    "\u{1b}.I81;;17:",
+  ] {
     expect refusal(plot + rest) == "2:1 the file looks cut off: {advice}"
   }
 }
