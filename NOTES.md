@@ -60,12 +60,9 @@ None.
   leaves it lifted or lowered as it was.
 - Pen widths are dropped.
 - Drawing on a second page is refused.
-- Zero bytes and Ctrl-Z may pad a file's end, in any mix, with blanks, semicolons and line ends among
-  them. Anywhere else, even in a text, the file is refused as damaged, at the first such byte, whatever
-  else is wrong with it.
+- A file that's damaged by zero bytes or Ctrl-Z is refused for that, whatever else is wrong with it.
 - Sequences for the serial line, such as `ESC.I81;;17:`, are passed over between instructions.
-- A semicolon or a line end doesn't end a file's last move if it comes after a zero byte or Ctrl-Z,
-  where it's padding, or is among a serial sequence's settings.
+- A semicolon or a line end doesn't end a file's last move if it's among a serial sequence's settings.
 - Coordinates are read to six decimal places. They, and all lengths, are limited to HP-GL/2's range
   of 2^30 units. So are a plot's other numbers, except those of `WU`, `NP`, `LA`, `PC`, `QL`, `MT`,
   `TR`, `EC`, `OE`, `CO` and `BP`.

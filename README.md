@@ -118,6 +118,10 @@ If a file's last instruction is `PU`, `PD`, `PA` or `PR`, a semicolon or a line 
 its last name or number. Otherwise it's refused as cut off, so add a semicolon if it's whole. That
 can't catch every cut: a file that's cut just after a semicolon or a line end, or in set-up, looks whole.
 
+Zero bytes and Ctrl-Z may pad a file's end, in any mix. A semicolon or a line end after either is
+padding too, and doesn't end the last move. Anywhere else, even in a text, they may stand where a `PU`
+was, so the file is refused as damaged, with the line and column of the first.
+
 ## What's proved, and what's tested
 
 The proofs run from the lines that were read to the text of each sheet that's handed over to be
@@ -132,6 +136,7 @@ where the program planned it.
 |-|-|
 | **Clipping never draws where the pen was lifted.** A move with the pen lifted, or put away by `SP0`, leaves no ink. One with the pen down adds just its own lines. A sheet's plot draws only pieces of the enlarged lines, its marks and its name | `Plotter.follow`, `tile`, `sheet_plot.write` |
 | **No dashed line is plotted solid.** While a dashed or dotted line type is in force, an instruction is refused or adds no ink. That a refusal stops the run is only tested | `Plotter.follow` |
+| **Ctrl-Z is treated as a zero byte is.** A file counts as damaged just if more of the plot comes after one of them. Otherwise what's left to read is all that comes before the first. That a damaged file stops the run is only tested | `without_padding`, `ctrl_z_is_read_as_zero` |
 | **No lettering is missing.** Every part of every line that was read is on some plotted sheet. Each sheet has all the lettering that it covers, except that a single point on its edge is left to the neighbor that overlaps there | `clip`, `tile`, `choose` |
 | **Matching marks on neighboring sheets have identical wall coordinates,** in whole plotter units. Each sheet's plot has a cross at each of its four marks' places | marks.stet, `sheet_plot.write` |
 | **The chosen orientation needs no more nonblank sheets than the other.** Both counts are exact, for sheets laid from the lettering's bottom left corner. A sheet counts even if its only lettering is in an overlap | `choose` |

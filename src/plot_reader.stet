@@ -81,6 +81,9 @@ pub fn read(text: Str) -> List<Line> {
 }
 
 fn without_padding(file: Str) -> Str {
+  claim fails == is_damaged(file)
+  claim if succeeds { result.bytes == before_padding(file) }
+
   start = file.find_in(padding_start) else return file
 
   // With more of the plot after them, these bytes may stand where a PU was.
@@ -90,6 +93,31 @@ fn without_padding(file: Str) -> Str {
   }
 
   file[..start]
+}
+
+spec fn is_zero_or_ctrl_z(byte: u8) -> Bool { byte is 0 | 26 }
+
+// Whether more of the plot comes after a zero byte or a Ctrl-Z.
+spec fn is_damaged(file: [u8]) -> Bool {
+  any at, byte in file {
+    is_zero_or_ctrl_z(byte) and any later in at..file.size {
+      not is_zero_or_ctrl_z(file[later]) and file[later] is not ';' | ' ' | '\t' | '\r' | '\n'
+    }
+  }
+}
+
+spec fn before_padding(file: [u8]) -> [u8] {
+  file[..file.find_where(byte => is_zero_or_ctrl_z(byte)) else file.size]
+}
+
+pub proof fn ctrl_z_is_read_as_zero(file: [u8], zeroed: [u8]) {
+  require zeroed.size == file.size
+  require every at, byte in file {
+    zeroed[at] == if byte == 26 { 0 } else { byte }
+  }
+
+  claim is_damaged(file) == is_damaged(zeroed)
+  claim before_padding(file) == before_padding(zeroed)
 }
 
 // Whether there's a semicolon or a line end in what follows the last instruction. The semicolons
