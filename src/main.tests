@@ -242,6 +242,41 @@ test "a gap that needs one link too many is left to be measured" with scenarios 
   })
 }
 
+test "a sheet whose right marks are past the wall is measured by its left one" with scenarios {
+  with_tool(() => {
+    plot = "PU0,0;PD1000,0,1000,500;PU4000,0;PD;"
+    summary = """
+      Wall:       3000 x 1000 mm
+      Lettering:  3000 x 375 mm
+      Sheets:     7 portrait (landscape would take 9)
+      Layout:     2 rows by 19 columns, with 31 left blank
+      Hanging:    7 in all (0 to link, 2 to measure)
+
+      """
+    expect run_command("- --width 3m --height 1m --join 0 -o job", input: plot)
+      == CommandResult { stdout: summary }
+    expect saved("job/hang.txt").lines()[6]
+      == "7. R1C19: measure 2890 mm across, 322.5 mm up, and level it"
+  })
+}
+
+test "a mark that's exactly on the wall's right edge is measured" with scenarios {
+  with_tool(() => {
+    summary = """
+      Wall:       310 x 50 mm
+      Lettering:  310 x 50 mm
+      Sheets:     2 landscape (portrait would take 2)
+      Layout:     1 row by 3 columns, with 1 left blank
+      Hanging:    2 in all (0 to link, 2 to measure)
+
+      """
+    command = "- --width 310mm --paper 120x120mm --margin 0mm --join 0 -o job"
+    expect run_command(command, input: "PU0,0;PD50,50;PU260,0;PD310,50;")
+      == CommandResult { stdout: summary }
+    expect saved("job/hang.txt").lines()[1] == "2. R1C3: measure 210 and 310 mm across, 10 mm up"
+  })
+}
+
 test "sheets that meet only at a corner aren't joined without a link" with scenarios {
   with_tool(() => {
     plot = "IN;PU0,0;PD50,50;PU150,150;PD200,200;"
