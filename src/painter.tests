@@ -237,17 +237,33 @@ test "joining adds only sheets with no lettering, which hang by their marks and 
 test "following hang.txt hangs each sheet once, by measuring or by two marks of an earlier one" (
   moves: List<Move>,
 ) with scenarios {
-  limit = each("0", "1", "all")
+  follow_hanging_list(moves, 40_000, 4000, each("0", "1", "all"))
+}
+
+type Side = Int where 1 <= it <= 24_000
+type Spare = Int where 0 <= it <= 10_000  // The most is room for a whole sheet's marks.
+
+test "on any wall, hang.txt measures to a right mark just if it isn't past the wall's edge" (
+  moves: List<Move>,
+  side: Side,
+  spare: Spare,
+) with scenarios {
+  follow_hanging_list(moves, side, spare, "0")
+}
+
+// The lettering is a square as high as the wall, with `spare` units to its left and to its right.
+fn follow_hanging_list(moves: [Move], side: Int, spare: Int, limit: Str) {
+  wall = Rect { left: 0, bottom: 0, right: side + 2 * spare, top: side }
+  options = "--width {F64(wall.right) / 40.0}mm --height {F64(wall.top) / 40.0}mm --join {limit}"
   scenarios.run(main.main, autostart: false, () => {
-    options = "--width 1200mm --height 1m --join {limit}"
-    var unhung = plot_and_hang(plot_of(moves), options, Point(4000, 0), false)
+    var unhung = plot_and_hang(plot_of(moves), options, Point(spare, 0), false)
     var hung = Map<Text, Rect>()
     list = read_file("job/hang.txt") else panic("the order was saved")
     for index, line in list.lines() {
       (heading, some(placing)) = line.cut_text(": ") else panic("each line has a colon")
       at = unhung.find_where(sheet => heading == "{index + 1}. {sheet.title()}")
       sheet = unhung.remove(at else panic("each line is for a sheet that's still to hang"))
-      expect placings_of(sheet.frame, hung).has(placing)
+      expect placings_of(sheet.frame, hung, wall).has(placing)
       if limit == "all" { expect placing.starts_with("measure") == (index == 0) }
       hung[sheet.name()] = sheet.frame
     }
@@ -260,11 +276,17 @@ fn HungSheet.title(self) -> Text {
   if @lettering.is_empty() { "{@name()} (link)" } else { @name() }
 }
 
-// Every true way to say where the sheet with these marks goes.
-fn placings_of(frame: Rect, hung: Map<Text, Rect>) -> List<Text> {
+// Every true way to say where the sheet with these marks goes, that a painter could follow.
+fn placings_of(frame: Rect, hung: Map<Text, Rect>, wall: Rect) -> List<Text> {
   Rect { left, bottom, right, top } = frame
   (first, second, up) = (F64(left) / 40.0, F64(right) / 40.0, F64(bottom) / 40.0)
-  var placings: List<Text> = ["measure {first} and {second} mm across, {up} mm up"]
+  measured = if right <= wall.right {
+    "measure {first} and {second} mm across, {up} mm up"
+  } else {
+    "measure {first} mm across, {up} mm up, and level it"
+  }
+
+  var placings: List<Text> = [measured]
   for name, other in hung {
     common = corners_of(frame).filter(mark => corners_of(other).has(mark))
     if common.size != 2 { continue }
