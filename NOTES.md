@@ -24,6 +24,7 @@ None.
 14. Moving the lettering with `--bottom` changes no byte of any sheet's plot.
 15. A file with Ctrl-Z bytes gives the same pattern as one with zero bytes in their place, or both are
     refused.
+16. hang.txt never has me measure to a sheet's right mark that's past the wall's right edge.
 
 ## Other rules
 - Plots are HP-GL at 40 units to the millimetre, with 0,0 at the margins' corner.

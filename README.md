@@ -57,6 +57,14 @@ Where a line says `measure`, pin the sheet's two bottom marks at those distances
 left corner. Otherwise put it `right of`, `left of`, `above` or `below` the sheet that's named, so that
 two of its marks lie on two of that sheet's. Leave the links up until every sheet is hung.
 
+If a measured sheet's right marks are past the wall's right edge, its line has only one distance across:
+
+    7. R1C19: measure 2890 mm across, 322.5 mm up, and level it
+
+Pin its bottom left mark there, and turn the sheet about the pin until it's level. A mark that's exactly
+on the edge is on the wall. Lettering that's narrower or lower than half the overlap may have even the
+bottom left mark off the wall.
+
 The nonblank sheet that's nearest to those already hung always comes next. With `--join all`, only the
 first is measured. To save paper, `--join 2` spends at most 2 links on one gap, and when no sheet is that
 near, has you measure the lowest one that's left. `--join 0` gives an order with no links.

@@ -1,37 +1,46 @@
 // The painter's list of how to hang each sheet, in order.
+import ./geometry { Point, Rect }
 import ./grid { Cell, Grid }
 import ./hanging { Step }
 import ./marks { Corner, center }
 import ./measure { in_mm }
 
 // Whether the text has each step's line, in order, and nothing else.
-pub spec fn is_list_of(text: [u8], grid: Grid, order: [Step]) -> Bool {
+pub spec fn is_list_of(text: [u8], wall: Rect, grid: Grid, order: [Step]) -> Bool {
   last = order.last() else return text.is_empty()
   any before: Text, number: Size {
     number == order.size
-      and is_list_of(before, grid, order[..order.size - 1])
-      and text == before + line(grid, number, last)
+      and is_list_of(before, wall, grid, order[..order.size - 1])
+      and text == before + line(wall, grid, number, last)
   }
 }
 
-pub fn write(grid: Grid, order: [Step]) -> Text {
-  claim is_list_of(result, grid, order)
+pub fn write(wall: Rect, grid: Grid, order: [Step]) -> Text {
+  claim is_list_of(result, wall, grid, order)
 
   var text = ""
-  for index, step in order { text.add(line(grid, index + 1, step)) }
+  for index, step in order { text.add(line(wall, grid, index + 1, step)) }
 
   text
 }
 
-fn line(grid: Grid, number: Int, step: Step) -> Text {
+fn line(wall: Rect, grid: Grid, number: Int, step: Step) -> Text {
   kind = if step.is_link { " (link)" } else { "" }
-  "{number}. {step.cell.name()}{kind}: {placing(grid, step)}\n"
+  "{number}. {step.cell.name()}{kind}: {placing(wall, grid, step)}\n"
 }
 
-fn placing(grid: Grid, step: Step) -> Text {
+fn placing(wall: Rect, grid: Grid, step: Step) -> Text {
   if step.from is some(from) { return "{side(step.cell, from)} {from.name()}" }
-  frame = marks.frame(grid, step.cell)
-  "measure {in_mm(frame.left)} and {in_mm(frame.right)} mm across, {in_mm(frame.bottom)} mm up"
+  (left, maybe_right) = marks_to_measure(wall, grid, step.cell)
+  up = "{in_mm(left.y)} mm up"
+  right = maybe_right else return "measure {in_mm(left.x)} mm across, {up}, and level it"
+  "measure {in_mm(left.x)} and {in_mm(right.x)} mm across, {up}"
+}
+
+// A sheet's bottom left mark, and its bottom right one if the wall reaches that far.
+fn marks_to_measure(wall: Rect, grid: Grid, cell: Cell) -> (Point, Point?) {
+  right = center(grid, cell, :bottom_right)
+  (center(grid, cell, :bottom_left), if right.x <= wall.right { right } else { none })
 }
 
 fn side(cell: Cell, neighbor: Cell) -> Str {

@@ -144,7 +144,8 @@ fn save(folder: Path, planned: Job, margin: Length, mark_pen: PenNumber) {
 
   claim before add_file(_, name, contents) {
     if name == "hang.txt" {
-      planned.order is some(order) and hanging_list.is_list_of(contents, chosen.grid, order)
+      planned.order is some(order)
+        and hanging_list.is_list_of(contents, planned.wall, chosen.grid, order)
     }
   }
 
@@ -178,7 +179,7 @@ fn save(folder: Path, planned: Job, margin: Length, mark_pen: PenNumber) {
     add_file(edit tree, "map.svg", assembly_map.svg(planned).text())
     add_file(edit tree, "map.txt", assembly_list.write(planned, margin))
     if planned.order is some(order) {
-      add_file(edit tree, "hang.txt", hanging_list.write(tiling.grid, order))
+      add_file(edit tree, "hang.txt", hanging_list.write(planned.wall, tiling.grid, order))
     }
 
     for sheet in tiling.sheets {

@@ -238,7 +238,8 @@ test "a gap that needs one link too many is left to be measured" with scenarios 
     expect run_command("- --width 700mm --join 1 -o job", input: two_strokes)
       == CommandResult { stdout: summary }
     expect read_file("job/R1C2.plt") is none and read_file("job/R1C3.plt") is none
-    expect saved("job/hang.txt").lines()[1] == "2. R2C3: measure 504 and 751 mm across, 170 mm up"
+    expect saved("job/hang.txt").lines()[1]
+      == "2. R2C3: measure 504 mm across, 170 mm up, and level it"
   })
 }
 
@@ -398,7 +399,7 @@ test "hang.txt measures to where --bottom has moved the sheets" with scenarios {
     expect run_on_tall_wall("--bottom 150cm --join 1") == CommandResult { stdout: summary }
     expect saved("job/hang.txt") == """
       1. R1C1: measure 10 and 257 mm across, 1510 mm up
-      2. R2C3: measure 504 and 751 mm across, 1670 mm up
+      2. R2C3: measure 504 mm across, 1670 mm up, and level it
 
       """
   })
