@@ -149,6 +149,7 @@ where the program planned it.
 | **Matching marks on neighboring sheets have identical wall coordinates,** in whole plotter units. Each sheet's plot has a cross at each of its four marks' places | marks.stet, `sheet_plot.write` |
 | **The chosen orientation needs no more nonblank sheets than the other.** Both counts are exact, for sheets laid from the lettering's bottom left corner. A sheet counts even if its only lettering is in an overlap | `choose` |
 | **The hanging order has each nonblank sheet and each link once.** Links are only at blank places. Each sheet is measured, or has two marks in common with the earlier sheet that it's hung from. With `--join all`, only the first is measured | `hanging.order`, `Job.links`, `marks_meet_on_that_side` |
+| **A right mark that's past the wall's right edge is never picked for measuring.** Otherwise both bottom marks are. For any sheet that's laid over lettering on the wall, at least half the overlap wide and high, each mark that's picked is on the wall | `marks_to_measure` |
 | Joining changes neither the orientation nor any nonblank sheet's lettering or marks | `Job.join`, main.stet |
 | The lettering is as large as fits the wall, is all on the wall, and isn't stretched or mirrored. It's centered, except that `--bottom` moves it straight up or down. The wall has the sides that you gave | `scale.fit`, `job.plan` |
 | **With `--bottom`, the lowest lettering on the sheets is at exactly that height** | `job.plan`, main.stet |
@@ -168,7 +169,7 @@ Only tested:
   compared with a slow version that looks at every pair of sheets.
 - **What hang.txt says.** It's proved to be written from the hanging order, step by step, but not that
   each step comes out as one line with the right names and measurements. Tests follow it line by line
-  for generated drawings.
+  for generated drawings and walls.
 - **That sheets you've already plotted still serve.** `--bottom` doesn't turn the paper or change a byte
   of a sheet's or a link's plot, and `--join` changes no byte of a nonblank sheet's.
 - Which heights a run accepts for `--bottom`, and that the maps and hang.txt move with the sheets.

@@ -39,6 +39,23 @@ fn placing(wall: Rect, grid: Grid, step: Step) -> Text {
 
 // A sheet's bottom left mark, and its bottom right one if the wall reaches that far.
 fn marks_to_measure(wall: Rect, grid: Grid, cell: Cell) -> (Point, Point?) {
+  claim result.0 == center(grid, cell, :bottom_left)
+
+  // No right mark is measured past the wall's edge, and none that's on the wall is left out.
+  claim if result.1 is some(mark) {
+    mark == center(grid, cell, :bottom_right) and mark.x <= wall.right
+  } else {
+    center(grid, cell, :bottom_right).x > wall.right
+  }
+
+  // Unless the lettering is narrower or lower than half the overlap, there's wall behind each pin.
+  claim if grid.has(cell)
+      and wall.has(Point(grid.covered.left, grid.covered.bottom))
+      and wall.has(Point(grid.covered.right, grid.covered.top))
+      and min(grid.covered.width(), grid.covered.height()) >= grid.area.overlap / 2 {
+    wall.has(result.0) and if result.1 is some(mark) { wall.has(mark) }
+  }
+
   right = center(grid, cell, :bottom_right)
   (center(grid, cell, :bottom_left), if right.x <= wall.right { right } else { none })
 }
