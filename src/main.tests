@@ -199,6 +199,21 @@ test "an export with a title, harmless set-up and a comment is plotted" with sce
   })
 }
 
+test "a count of over a thousand columns has no comma" with scenarios {
+  with_tool(() => {
+    summary = """
+      Wall:       300000 x 250 mm
+      Lettering:  300000 x 250 mm
+      Sheets:     2 portrait (landscape would take 4)
+      Layout:     1 row by 1875 columns, with 1873 left blank
+
+      """
+    expect run_command("- --width 300m -o job", input: "PU0,0;PD0,250;PU300000,0;PD300000,250;")
+      == CommandResult { stdout: summary }
+    expect saved("job/map.txt").starts_with(summary)
+  })
+}
+
 const two_strokes = "IN;PU0,0;PD100,0;PU600,300;PD700,300;"
 const chop_bar: Str = embed "../examples/chop-bar.plt"
 
