@@ -41,6 +41,7 @@ None.
 - `--bottom` without both `--width` and `--height` is refused before the plot is read.
 - The summary gives the lettering's height on the wall whenever `--bottom` is given, even if that's
   where centering would have put it.
+- Every count in the summary is in plain digits, with no commas.
 - The drawing's size is that of its ink. Moves with the pen lifted don't count.
 - A pen that's lowered and lifted in one place leaves a dot, which is ink. A bare `PD`, `PA` or `PR`
   leaves none if the pen is already down, so it's accepted while lines are dashed.

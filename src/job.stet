@@ -198,8 +198,8 @@ pub fn Job.summary(self) -> Text {
   Choice { chosen, other } = @choice
   grid = chosen.grid
   instead = "{other.grid.orientation.name} would take {other.sheets.size}"
-  rows = grid.row_count().with_noun("row", "rows")
-  columns = grid.column_count().with_noun("column", "columns")
+  rows = count_text(grid.row_count(), "row")
+  columns = count_text(grid.column_count(), "column")
   links = @links().size
   blank = grid.row_count() * grid.column_count() - chosen.sheets.size - links
   up = if @bottom is none { "" } else { ", {in_mm(grid.covered.bottom)} mm up" }
@@ -216,3 +216,8 @@ pub fn Job.summary(self) -> Text {
 }
 
 fn size_text(rect: Rect) -> Text { "{in_mm(rect.width())} x {in_mm(rect.height())} mm" }
+
+// Int.with_noun won't do, since it puts commas in a large count.
+fn count_text(count: Int, noun: Str) -> Text {
+  if count == 1 { "1 {noun}" } else { "{count} {noun}s" }
+}
