@@ -144,12 +144,12 @@ where the program planned it.
 |-|-|
 | **Clipping never draws where the pen was lifted.** A move with the pen lifted, or put away by `SP0`, leaves no ink. One with the pen down adds just its own lines. A sheet's plot draws only pieces of the enlarged lines, its marks and its name | `Plotter.follow`, `tile`, `sheet_plot.write` |
 | **No dashed line is plotted solid.** While a dashed or dotted line type is in force, an instruction is refused or adds no ink. That a refusal stops the run is only tested | `Plotter.follow` |
-| **Ctrl-Z is treated as a zero byte is.** A file counts as damaged just if more of the plot comes after one of them. Otherwise what's left to read is all that comes before the first. That a damaged file stops the run is only tested | `without_padding`, `ctrl_z_is_read_as_zero` |
+| **Ctrl-Z is treated as a zero byte is.** A file counts as damaged just if more of the plot comes after one of them. Otherwise what's left to read is all that comes before the first. That the run then reads just that, or stops if the file is damaged, is only tested | `without_padding`, `ctrl_z_is_read_as_zero` |
 | **No lettering is missing.** Every part of every line that was read is on some plotted sheet. Each sheet has all the lettering that it covers, except that a single point on its edge is left to the neighbor that overlaps there | `clip`, `tile`, `choose` |
 | **Matching marks on neighboring sheets have identical wall coordinates,** in whole plotter units. Each sheet's plot has a cross at each of its four marks' places | marks.stet, `sheet_plot.write` |
 | **The chosen orientation needs no more nonblank sheets than the other.** Both counts are exact, for sheets laid from the lettering's bottom left corner. A sheet counts even if its only lettering is in an overlap | `choose` |
 | **The hanging order has each nonblank sheet and each link once.** Links are only at blank places. Each sheet is measured, or has two marks in common with the earlier sheet that it's hung from. With `--join all`, only the first is measured | `hanging.order`, `Job.links`, `marks_meet_on_that_side` |
-| **A right mark that's past the wall's right edge is never picked for measuring.** Otherwise both bottom marks are. For any sheet that's laid over lettering on the wall, at least half the overlap wide and high, each mark that's picked is on the wall | `marks_to_measure` |
+| **A right mark that's past the wall's right edge is never picked for measuring.** Otherwise both bottom marks are. For any sheet that's laid over lettering on the wall, at least half the overlap wide and high, each mark that's picked is on the wall. That hang.txt prints just those marks is only tested | `marks_to_measure` |
 | Joining changes neither the orientation nor any nonblank sheet's lettering or marks | `Job.join`, main.stet |
 | The lettering is as large as fits the wall, is all on the wall, and isn't stretched or mirrored. It's centered, except that `--bottom` moves it straight up or down. The wall has the sides that you gave | `scale.fit`, `job.plan` |
 | **With `--bottom`, the lowest lettering on the sheets is at exactly that height** | `job.plan`, main.stet |
