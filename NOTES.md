@@ -1,8 +1,5 @@
 # Notes
 
-## Open questions
-None.
-
 ## Rules that must always hold
 1. No sheet has a line of lettering where the pen was lifted in my drawing.
 2. No part of my lettering is missing from a sheet that covers it.
@@ -13,18 +10,18 @@ None.
 7. A pattern's folder holds one whole job, and nothing that I already had is overwritten.
 8. A file that ends in the middle of a coordinate never gives a pattern.
 9. No line is ever plotted solid that my drawing has dashed.
-10. Putting a comment, or set-up that's passed over, between any two instructions changes no file of
-    the pattern.
+10. Putting a comment that's accepted, or set-up that's passed over, between any two instructions
+    changes no file of the pattern.
 11. With `--join`, every sheet that's plotted is in hang.txt once, and is either measured or has two
     marks in common with the earlier sheet that its line names. With `--join all`, only the first is
     measured.
-12. `--join` never changes the orientation, or a byte of a nonblank sheet's plot.
+12. Sheets that I've already plotted still serve. Neither `--join` nor `--bottom` changes the
+    orientation or a byte of a nonblank sheet's plot, and `--bottom` changes no link's plot either.
 13. In a pattern that's saved with `--bottom`, the lowest ink is at just that height, once the sheets
     are hung where map.txt says.
-14. Moving the lettering with `--bottom` changes no byte of any sheet's plot.
-15. A file with Ctrl-Z bytes gives the same pattern as one with zero bytes in their place, or both are
+14. A file with Ctrl-Z bytes gives the same pattern as one with zero bytes in their place, or both are
     refused.
-16. hang.txt never has me measure to a sheet's right mark that's past the wall's right edge.
+15. hang.txt never has me measure to a sheet's right mark that's past the wall's right edge.
 
 ## Other rules
 - Plots are HP-GL at 40 units to the millimetre, with 0,0 at the margins' corner.
