@@ -1,12 +1,76 @@
 // These tests run the real main on a simulated machine.
 import server/scenarios {
-  CommandResult, check_all_or_nothing, check_concurrent, read_file, run_command, write_file,
+  CommandResult, check_all_or_nothing, check_concurrent, main_host, read_file, run_command,
+  write_file,
 }
 
 const letter_l = "IN;SP1;PU0,300;PD0,0;PR400,0;PU;"
+const arc = "IN;PU0,0;PD100,0;\nAA100,50,180;\n"
 
 fn with_tool(scene: fn()) {
-  scenarios.run(main, autostart: false, files: [("l.plt", letter_l)], scene)
+  scenarios.run(main, autostart: false, files: [("l.plt", letter_l), ("sign.plt", arc)], () => {
+    // The fake disk would make this folder only once it's used, which would look like a save.
+    main_host().edit_disk(disk => { disk.folders["signs"] = true })
+    write_file("signs/l.plt", "{letter_l}\n")
+    scene()
+  })
+}
+
+data Contents { folders: List<Text>, files: Map<Text, List<u8>> }
+
+fn disk_contents() -> Contents {
+  main_host()
+    .edit_disk(disk => Contents { folders: disk.folders.keys().sorted(), files: disk.files })
+}
+
+// What a run printed, and the files that it saved in job/, by name.
+data Pattern { printed: Text, files: Map<Text, Text> }
+
+fn Pattern.file(self, name: Str) -> Text { @files.get(name) else panic("the file was saved") }
+fn Pattern.names(self) -> Text { @files.keys().sorted().join(" ") }
+
+// Runs a command on a new machine. It has to succeed, with nothing on standard error.
+fn pattern_from(command: Str, input: Str = "") -> Pattern {
+  var pattern = Pattern { printed: "", files: Map() }
+  with_tool(() => {
+    result = run_command(command, input)
+    expect (result.exit_code, result.stderr) == (0, "")
+    pattern.printed = result.stdout
+    for path, bytes in disk_contents().files {
+      name = path.strip_prefix("job/") else continue
+      pattern.files[name] = bytes.utf8() else panic("every file of a pattern is text")
+    }
+  })
+
+  pattern
+}
+
+// Runs a command on a new machine. It has to print no summary, and leave the disk as it was.
+fn refusal_of(command: Str, input: Str = "") -> CommandResult {
+  var result = CommandResult {}
+  with_tool(() => { result = run_without_saving(command, input) })
+  result
+}
+
+fn run_without_saving(command: Str, input: Str = "") -> CommandResult {
+  before = disk_contents()
+  result = run_command(command, input)
+  expect result.stdout == "" and disk_contents() == before
+  result
+}
+
+// What a summary says after each of its headings.
+data Summary { wall: Str, lettering: Str, sheets: Str, layout: Str, hanging: Str? = none }
+
+fn Pattern.expect_summary(self, summary: Summary) {
+  last_line = if summary.hanging is some(counts) { "Hanging:    {counts}\n" } else { "" }
+  expect @printed == """
+    Wall:       {summary.wall}
+    Lettering:  {summary.lettering}
+    Sheets:     {summary.sheets}
+    Layout:     {summary.layout}
+    {last_line}
+    """
 }
 
 fn refused(exit_code: Int, message: Str) -> CommandResult {
@@ -518,4 +582,74 @@ test "two jobs sent to one folder at once aren't mixed" with scenarios {
   with_tool(() => check_concurrent("l.plt --width 40cm -o job", "l.plt --width 30cm -o job", busy: [
     "busy",
   ]))
+}
+
+const letter_on_a3 = "signs/l.plt --height 60cm --paper A3 --mark-pen 2 -o job"
+
+test "a job may have its own paper, and a second pen for its marks" with scenarios {
+  pattern = pattern_from(letter_on_a3)
+  pattern.expect_summary(Summary {
+    wall: "800 x 600 mm",
+    lettering: "800 x 600 mm",
+    sheets: "5 landscape (portrait would take 5)",
+    layout: "3 rows by 3 columns, with 4 left blank",
+  })
+
+  expect pattern.names() == "R1C1.plt R1C2.plt R1C3.plt R2C1.plt R3C1.plt map.plt map.svg map.txt"
+  for name, plot in pattern.files {
+    if name.ends_with(".plt") { expect pens_in(plot) == "SP1;SP2;SP0;" }
+  }
+}
+
+fn pens_in(plot: Str) -> Text { plot.lines().filter(line => line.starts_with("SP")).join("") }
+
+const right_angle = "IN;PU0,0;PD1000,0,1000,400;"
+
+test "the overlap may be a third of the short side inside the margins" with scenarios {
+  pattern = pattern_from("- --width 1m --paper letter --overlap 61.95mm -o job", right_angle)
+  pattern.expect_summary(Summary {
+    wall: "1000 x 400 mm",
+    lettering: "1000 x 400 mm",
+    sheets: "8 landscape (portrait would take 9)",
+    layout: "3 rows by 6 columns, with 10 left blank",
+  })
+}
+
+test "an overlap that's one unit over a third is refused" with scenarios {
+  expect refusal_of("- --width 1m --paper letter --overlap 61.975mm -o job", right_angle)
+    == refused(2, "--overlap must be at most a third of the short side, inside the margins")
+}
+
+test "strokes after SP0 aren't drawn, and IN takes a pen without starting a page" with scenarios {
+  plot = "IN;SP1;PU0,0;PD400,0;SP0;PD9000,9000;IN;PD0,100;"
+  pattern_from("- --width 400mm -o job", plot).expect_summary(Summary {
+    wall: "400 x 100 mm",
+    lettering: "400 x 100 mm",
+    sheets: "2 landscape (portrait would take 3)",
+    layout: "1 row by 2 columns, with 0 left blank",
+  })
+}
+
+test "an arc is refused with its file, line and column" with scenarios {
+  advice = "export the drawing as straight lines (PU, PD, PA and PR)"
+  expect refusal_of("sign.plt --width 1m -o job")
+    == refused(1, "sign.plt:2:1: AA isn't supported: {advice}")
+}
+
+test "a plot whose pen is never lowered is refused" with scenarios {
+  expect refusal_of("- --width 1m -o job", "IN;PU0,0,500,500;")
+    == refused(1, "the plot draws nothing")
+}
+
+test "the highest --bottom that fits depends on the lettering's height" with scenarios {
+  expect refusal_of("- --width 1m --height 2m --bottom 1600.025mm -o job", right_angle)
+    == refused(2, "the lettering would pass the top of the wall: --bottom must be at most 1600mm")
+}
+
+test "a second job leaves the first one's folder untouched" with scenarios {
+  with_tool(() => {
+    expect run_command(letter_on_a3).exit_code == 0
+    result = run_without_saving("signs/l.plt --width 2m -o job")
+    expect result.exit_code == 3 and result.stderr.ends_with("give --out a new or empty folder\n")
+  })
 }
