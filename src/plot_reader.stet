@@ -1,41 +1,14 @@
 // Reads a plot file in HP-GL, and returns the lines that a plotter would draw for it.
-import scan { Scanner }
+import scan
 import ./geometry { Line, Point }
+import ./instructions { Instruction, max_steps, read_instruction, steps_per_unit }
 import ./pen { Pen, with_line }
 
-// A drawing is read in millionths of a plotter unit, since enlarging it makes fractions matter.
-pub const steps_per_unit = 1_000_000
-
-const max_units = 1 << 30  // This is the range of a number in HP-GL/2.
-const max_steps = max_units * steps_per_unit
-
-const quote = "\""
-const digits = ascii_set_where(c => c is '0'..='9')
-const number_start = ascii_set("+-.0123456789")
-const blanks = ascii_set(" \t\r\n")
 const endings = ascii_set(";\r\n")
-const serial_settings = ascii_set("0123456789;")
-const between_instructions = ascii_set("; \t\r\n")
 
 // Old programs pad a file with NUL or Ctrl-Z.
 const padding_start = ascii_set("\u{0}\u{1a}")
 const padding_bytes = ascii_set("\u{0}\u{1a}; \t\r\n")
-
-data Instruction {
-  name: Text,
-  numbers: List<Int> = [],  // These are in steps.
-  offset: Size,             // Where it starts in the file.
-  end: Size,                // Where its name or its last parameter ends.
-  has_unclosed_text: Bool = false,
-}
-
-fn Instruction.is_move(self) -> Bool { @name is "PU" | "PD" | "PA" | "PR" }
-
-// CO is a comment. The others are about a line's width, ends, color, quality or transparency, the
-// kind of paper, its cutter, or a report of errors.
-fn Instruction.is_ignored(self) -> Bool {
-  @name is "CO" | "WU" | "NP" | "LA" | "PC" | "QL" | "MT" | "TR" | "EC" | "OE"
-}
 
 type Plotter {
   pen: Pen,
@@ -284,95 +257,4 @@ fn Plotter.move_through(edit self, coordinates: [Int]) {
     if max(target.x.abs(), target.y.abs()) > max_steps { fail Refusal.out_of_range }
     @pen.move_to(target)
   }
-}
-
-// An instruction ends at a semicolon, or where the next one begins. Returns none after the last.
-fn read_instruction(edit scanner: Scanner) -> Instruction? {
-  skip_to_instruction(edit scanner)
-  if scanner.is_at_end() { return none }
-
-  offset = scanner.offset()
-  for _ in 0..2 {
-    if scanner.next() is not some('A'..='Z' | 'a'..='z') {
-      fail scanner.error_at(offset, "expected a two-letter instruction")
-    }
-  }
-
-  name = scanner.text_since(offset).upper_ascii()
-  var instruction = Instruction { name, offset, end: scanner.offset() }
-  instruction.read_parameters(edit scanner)
-  instruction
-}
-
-// Also skips sequences such as `ESC.I81;;17:`, which set up the serial line and draw nothing.
-fn skip_to_instruction(edit scanner: Scanner) {
-  scanner.skip_while(between_instructions)
-  while scanner.eat("\u{1b}.") {
-    _ = scanner.next()
-
-    // Digits with no colon after them are the rest of an instruction that the sequence interrupted.
-    offset = scanner.offset()
-    has_digits = scanner.eat_while(serial_settings).find_in(digits) is not none
-    if not scanner.eat(":") and has_digits {
-      fail scanner.error_at(offset, "expected a colon after the serial line's settings")
-    }
-
-    scanner.skip_while(between_instructions)
-  }
-}
-
-fn Instruction.read_parameters(edit self, edit scanner: Scanner) {
-  scanner.skip_while(blanks)
-  while scanner.peek_byte() is some(byte) {
-    if number_start.has(byte) {
-      @add_number(edit scanner)
-    } else if @name is "CO" | "BP" and scanner.eat(quote) {
-      @skip_text(edit scanner)
-    } else {
-      return
-    }
-
-    @end = scanner.offset()
-    scanner.skip_while(blanks)
-    if scanner.eat(",") { scanner.skip_while(blanks) }
-  }
-}
-
-// A text isn't kept, so two quotes together can be read as ending one and starting another.
-fn Instruction.skip_text(edit self, edit scanner: Scanner) {
-  _ = scanner.eat_until_text(quote)
-  @has_unclosed_text = not scanner.eat(quote)
-
-  // After a bare inch mark, as in "12"", the quote that should open the next text closes this one.
-  if scanner.peek_byte() is some(byte) and number_start.has(byte) {
-    advice = "a quote inside a text has to be written twice"
-    fail scanner.error("this comes straight after a closing quote: {advice}")
-  }
-}
-
-fn Instruction.add_number(edit self, edit scanner: Scanner) {
-  offset = scanner.offset()
-  if read_number(edit scanner) is some(steps) {
-    @numbers.push(steps)
-  } else if not @is_ignored() and @name != "BP" {
-    fail scanner.error_at(offset, "this number is beyond a plotter's range")
-  }
-}
-
-// Returns the number in steps, or none if it's out of range. Places after the sixth are dropped.
-fn read_number(edit scanner: Scanner) -> Int? {
-  offset = scanner.offset()
-  is_negative = not scanner.eat("+") and scanner.eat("-")
-  whole = scanner.eat_while(digits)
-  fraction = if scanner.eat(".") { scanner.eat_while(digits) } else { "" }
-  if whole.size + fraction.size == 0 or scanner.peek_byte() == '.' {
-    fail scanner.error_at(offset, "expected a number")
-  }
-
-  if "{whole}{fraction.first_bytes(6).pad_end(6, '0')}".to_int() is some(steps)
-      and steps <= max_steps {
-    return if is_negative { -steps } else { steps }
-  }
-
-  none
 }
