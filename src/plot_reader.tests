@@ -1,3 +1,6 @@
+import ./geometry { Point }
+import ./instructions { steps_per_unit }
+
 fn in_steps(lines: [Line]) -> List<Line> {
   n = steps_per_unit
   lines.map(line => Line(line.from.x * n, line.from.y * n, line.to.x * n, line.to.y * n))
