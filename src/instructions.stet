@@ -18,7 +18,6 @@ pub data Instruction {
   numbers: List<Int> = [],  // These are in steps.
   offset: Size,             // Where it starts in the file.
   end: Size,                // Where its name or its last parameter ends.
-  has_unclosed_text: Bool = false,
 }
 
 pub fn Instruction.is_move(self) -> Bool { @name is "PU" | "PD" | "PA" | "PR" }
@@ -84,7 +83,9 @@ fn Instruction.read_parameters(edit self, edit scanner: Scanner) {
 // A text isn't kept, so two quotes together can be read as ending one and starting another.
 fn Instruction.skip_text(edit self, edit scanner: Scanner) {
   _ = scanner.eat_until_text(quote)
-  @has_unclosed_text = not scanner.eat(quote)
+  if not scanner.eat(quote) {
+    fail scanner.error_at(@offset, "the file looks cut off: {@name}'s text is never closed")
+  }
 
   // After a bare inch mark, as in "12"", the quote that should open the next text closes this one.
   if scanner.peek_byte() is some(byte) and number_start.has(byte) {

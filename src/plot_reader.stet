@@ -24,10 +24,6 @@ pub fn read(text: Str) -> List<Line> {
     latest = instruction
   }
 
-  if latest is some(last) and last.has_unclosed_text {
-    fail scanner.error_at(last.offset, "the file looks cut off: {last.name}'s text is never closed")
-  }
-
   if latest is some(last) and last.is_move() and not has_ending(plot[last.end..]) {
     advice = "if it's whole, add a semicolon to end this {last.name}"
     fail scanner.error_at(last.offset, "the file looks cut off: {advice}")
