@@ -20,13 +20,33 @@ pub data Instruction {
   end: Size,                // Where its name or its last parameter ends.
 }
 
-pub fn Instruction.is_move(self) -> Bool { @name is "PU" | "PD" | "PA" | "PR" }
-
-// CO is a comment. The others are about a line's width, ends, color, quality or transparency, the
-// kind of paper, its cutter, or a report of errors.
-pub fn Instruction.is_ignored(self) -> Bool {
-  @name is "CO" | "WU" | "NP" | "LA" | "PC" | "QL" | "MT" | "TR" | "EC" | "OE"
+// The plotter does nothing for a kind that's passed over. A number that's beyond a plotter's range
+// is refused if its kind limits numbers, and is otherwise dropped.
+table Kind        | is_passed_over: Bool | limits_numbers: Bool | takes_texts: Bool {
+  move            | false                | true                 | false
+  basic_set_up    | true                 | true                 | false
+  extended_set_up | true                 | false                | false
+  comment         | true                 | false                | true
+  begin_plot      | false                | false                | true
+  other           | false                | true                 | false
 }
+
+table kind_of(name: Str) -> Kind {
+  "PU" or "PD" or "PA" or "PR" => :move
+  // The pen's speed, force, acceleration and width, the paper's size, and the scaling points.
+  "VS" or "FS" or "AS" or "PT" or "PW" or "PS" or "IP" => :basic_set_up
+  // A line's width, ends, color, quality or transparency, the kind of paper, its cutter, and a
+  // report of errors.
+  "WU" or "NP" or "LA" or "PC" or "QL" or "MT" or "TR" or "EC" or "OE" => :extended_set_up
+  "CO"                         => :comment
+  "BP"                         => :begin_plot
+  else                         => :other
+}
+
+pub fn Instruction.is_move(self) -> Bool { kind_of(@name) is :move }
+
+// Whether it can't change where a line goes, whatever its parameters are.
+pub fn Instruction.is_passed_over(self) -> Bool { kind_of(@name).is_passed_over }
 
 // An instruction ends at a semicolon, or where the next one begins. Returns none after the last.
 pub fn read_instruction(edit scanner: Scanner) -> Instruction? {
@@ -68,7 +88,7 @@ fn Instruction.read_parameters(edit self, edit scanner: Scanner) {
   while scanner.peek_byte() is some(byte) {
     if number_start.has(byte) {
       @add_number(edit scanner)
-    } else if @name is "CO" | "BP" and scanner.eat(quote) {
+    } else if byte == '"' and kind_of(@name).takes_texts {
       @skip_text(edit scanner)
     } else {
       return
@@ -82,6 +102,7 @@ fn Instruction.read_parameters(edit self, edit scanner: Scanner) {
 
 // A text isn't kept, so two quotes together can be read as ending one and starting another.
 fn Instruction.skip_text(edit self, edit scanner: Scanner) {
+  _ = scanner.eat(quote)
   _ = scanner.eat_until_text(quote)
   if not scanner.eat(quote) {
     fail scanner.error_at(@offset, "the file looks cut off: {@name}'s text is never closed")
@@ -98,7 +119,7 @@ fn Instruction.add_number(edit self, edit scanner: Scanner) {
   offset = scanner.offset()
   if read_number(edit scanner) is some(steps) {
     @numbers.push(steps)
-  } else if not @is_ignored() and @name != "BP" {
+  } else if kind_of(@name).limits_numbers {
     fail scanner.error_at(offset, "this number is beyond a plotter's range")
   }
 }

@@ -56,11 +56,15 @@ test "the pen stays within a plotter's range" {
   expect refusal("PD1073741824,-1073741824;") == "accepted"
   expect refusal("PD1073741825,0") == "1:3 this number is beyond a plotter's range"
   expect refusal("PD0,99999999999999999999") == "1:5 this number is beyond a plotter's range"
-  expect refusal("VS1073741825") == "1:3 this number is beyond a plotter's range"
   expect refusal("PR1073741824,0,1,0") == "1:1 PR moves the pen beyond a plotter's range"
 }
 
-test "set-up that's passed over with any numbers may have ones beyond that range" {
+test "basic set-up keeps its numbers within that range, though it's passed over" {
+  name = each("VS", "FS", "AS", "PT", "PW", "PS", "IP")
+  expect refusal("{name}1073741825") == "1:3 this number is beyond a plotter's range"
+}
+
+test "extended set-up may have numbers beyond that range" {
   name = each("WU", "NP", "LA", "PC", "QL", "MT", "TR", "EC", "oe")
   expect read("PD1,2;{name}-.5,1073741825,99999999999999999999") == read("PD1,2;")
 }

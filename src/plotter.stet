@@ -112,12 +112,10 @@ fn Plotter.set_up(edit self, instruction: Instruction) {
     }
     // A plotter lifts its pen between the dashes of any line type but the plain one.
     "LT" => @is_dashed = not instruction.numbers.is_empty()
-    // Speed, force, pen width, paper size and the scaling points don't change where a line goes.
-    "VS" | "FS" | "AS" | "PT" | "PW" | "PS" | "IP" => {}
-    // Scaling, a window and rotation would, so they're accepted only where they're switched off.
+    // Scaling, a window and rotation move lines, so they're accepted only if they're switched off.
     "SC" | "IW" if instruction.numbers.is_empty() => {}
     "RO" if instruction.numbers is [] | [0] => {}
-    else => if not instruction.is_ignored() { fail Refusal.unsupported }
+    else => if not instruction.is_passed_over() { fail Refusal.unsupported }
   }
 }
 
