@@ -8,23 +8,42 @@ import ./tiling { Choice, shows_all, shows_only }
 
 const smallest_overlap = 5 * units_per_mm
 
-pub table Problem | message: Str {
-  small_overlap   | "--overlap must be at least 5mm, to leave room for the marks"
-  wide_margin     | "--margin leaves no room on the paper"
-  large_overlap   | "--overlap must be at most a third of the short side, inside the margins"
-  no_wall_size    | "give the wall's --width, its --height or both"
-  empty_wall      | "--width and --height must be more than 0"
-  blank           | "the plot draws nothing"
-  lone_dot        | "the plot is a single dot, so it can't be enlarged"
-  too_tall        | "the drawing is too narrow to fill that --width: give a --height"
-  too_wide        | "the drawing is too flat to fill that --height: give a --width"
+// Why a job is refused.
+pub type Problem =
+  | small_overlap
+  | wide_margin
+  | large_overlap
+  | no_wall_size
+  | empty_wall
+  | blank
+  | lone_dot
+  | too_tall
+  | too_wide
+  | too_high(highest_bottom: Length)
+
+pub fn Problem.message(self) -> Text {
+  match self {
+    :small_overlap => "--overlap must be at least 5mm, to leave room for the marks"
+    :wide_margin => "--margin leaves no room on the paper"
+    :large_overlap => "--overlap must be at most a third of the short side, inside the margins"
+    :no_wall_size => "give the wall's --width, its --height or both"
+    :empty_wall => "--width and --height must be more than 0"
+    :blank => "the plot draws nothing"
+    :lone_dot => "the plot is a single dot, so it can't be enlarged"
+    :too_tall => "the drawing is too narrow to fill that --width: give a --height"
+    :too_wide => "the drawing is too flat to fill that --height: give a --width"
+    :too_high(highest) =>
+      "the lettering would pass the top of the wall: --bottom must be at most {highest}"
+  }
 }
 
-// The lettering would pass the top of the wall, as it does from any bottom above `highest`.
-pub data TooHigh { highest: Length }
-
-pub fn TooHigh.message(self) -> Text {
-  "the lettering would pass the top of the wall: --bottom must be at most {@highest}"
+// Whether the drawing is at fault, so that no other options would help.
+pub fn Problem.is_in_drawing(self) -> Bool {
+  match self {
+    :blank | :lone_dot => true
+    :small_overlap | :wide_margin | :large_overlap => false
+    :no_wall_size | :empty_wall | :too_tall | :too_wide | :too_high(_) => false
+  }
 }
 
 // The wall's bottom left corner is 0,0, and it's measured in plotter units. With no `bottom`, the
@@ -103,7 +122,7 @@ pub fn plan(
   claim if (width?.units else 0) > 0
       and (height?.units else 0) > 0
       and (any line in drawing { line.from != line.to }) {
-    succeeds or (bottom is not none and fails TooHigh)
+    succeeds or (bottom is not none and fails :too_high(_))
   }
 
   if drawing.is_empty() { fail Problem.blank }
@@ -127,7 +146,7 @@ fn move_to(bottom: Length, lettering: [Line], wall: Rect) -> List<Line> {
 
   ink = geometry.bounds(lettering)
   highest = Length { units: wall.top - ink.height() }
-  if bottom.units > highest.units { fail TooHigh { highest } }
+  if bottom.units > highest.units { fail Problem.too_high(highest) }
   rise = bottom.units - ink.bottom
   moved = lettering.map(line => line.raised(rise))
 

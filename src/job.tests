@@ -40,17 +40,16 @@ test "the lettering may be set anywhere from the wall's bottom edge to its top, 
   planned = plan(frame, mm(1000), mm(800), area, Length { units: up })
   expect planned.choice.chosen.grid.covered
     == Rect { left: 0, bottom: up, right: 40_000, top: up + 20_000 }
-  expect plan(frame, mm(1000), mm(800), area, Length {
-    units: each(12_001, 1 << 30),
-  }) fails TooHigh { highest: Length { units: 12_000 } }
+  above = Length { units: each(12_001, 1 << 30) }
+  expect plan(frame, mm(1000), mm(800), area, above) fails :too_high(Length { units: 12_000 })
 }
 
 test "lettering that fills the wall's height can't be raised, and stays centered across" {
   expect plan(frame, mm(3000), mm(500), area, mm(0)).choice.chosen.grid.covered
     == Rect { left: 40_000, bottom: 0, right: 80_000, top: 20_000 }
-  expect plan(frame, mm(3000), mm(500), area, Length { units: 1 }) fails TooHigh {
-    highest: Length { units: 0 },
-  }
+  expect plan(frame, mm(3000), mm(500), area, Length { units: 1 }) fails :too_high(Length {
+    units: 0,
+  })
 }
 
 test "a level line may lie along the wall's top edge" {

@@ -91,11 +91,7 @@ fn run(options: Options) {
 
   claim if succeeds { save returned _ }
 
-  planned = plan(options) catch job.Problem(problem) {
-    if problem is :blank | :lone_dot { fail Failure.bad_plot(problem.message) }
-    fail Failure.bad_request(problem.message)
-  }
-
+  planned = job_for(options) catch job.Problem(problem) { fail failure_of(problem) }
   save(options.out.path(), planned, options.margin, options.mark_pen) catch e {
     advice = if e.code == "exists" { ": give --out a new or empty folder" } else { "" }
     fail Failure.not_saved("can't create {options.out.text()}: {e}{advice}")
@@ -104,15 +100,15 @@ fn run(options: Options) {
   Console.print(planned.summary())
 }
 
-fn plan(options: Options) -> Job {
+fn failure_of(problem: job.Problem) -> Failure {
+  message = problem.message()
+  if problem.is_in_drawing() { :bad_plot(message) } else { :bad_request(message) }
+}
+
+fn job_for(options: Options) -> Job {
   area = job.plot_area(options.paper, options.margin, options.overlap)
   drawing = read_drawing(options.plot)
-  var planned = job.plan(
-    drawing, options.width, options.height, area, options.bottom,
-  ) catch job.TooHigh(e) {
-    fail Failure.bad_request(e.message())
-  }
-
+  var planned = job.plan(drawing, options.width, options.height, area, options.bottom)
   if options.join is some(limit) { planned.join(limit) }
   planned
 }
