@@ -4,6 +4,7 @@ import ./grid { Cell, Grid }
 import ./job { Job }
 import ./marks
 import ./measure { Length, in_mm }
+import ./summary
 
 const joined_directions = """
   Hang them in the order that hang.txt gives.
@@ -41,7 +42,7 @@ const headings: List<Text> = ["Sheet", "Left", "Right", "Bottom", "Top", "Across
 pub fn write(job: Job, margin: Length) -> Text {
   rows = [headings] + job.plotted_cells().map(cell => row(job.choice.chosen.grid, cell))
   positions = unicode.format_table(rows, [:left, :right, :right, :right, :right, :right, :right])
-  "{job.summary()}\n\n{directions(job, margin)}\n\n{positions}"
+  "{summary.write(job)}\n\n{directions(job, margin)}\n\n{positions}"
 }
 
 fn row(grid: Grid, cell: Cell) -> List<Text> {

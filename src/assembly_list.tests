@@ -4,7 +4,7 @@ import ./measure { a4, mm }
 test "marks are measured from the wall's corner, and not from the lettering's" {
   letter_l = [Line(0, 3, 0, 0), Line(0, 0, 4, 0)]
   planned = job.plan(letter_l, mm(1001), mm(300), job.plot_area(a4, mm(15), mm(20)))
-  expect write(planned, mm(15)).starts_with(planned.summary())
+  expect write(planned, mm(15)).starts_with(summary.write(planned))
   expect write(planned, mm(15)).lines().last_items(4) == [
     "Sheet   Left  Right  Bottom    Top  Across   Up",
     "R1C1   12420  22300     400   6800   310.5   10",

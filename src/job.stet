@@ -2,7 +2,7 @@
 import ./geometry { Line, Rect }
 import ./grid { Cell, PlotArea }
 import ./hanging { LinkLimit, Step }
-import ./measure { Length, Paper, Units, in_mm, units_per_mm }
+import ./measure { Length, Paper, Units, units_per_mm }
 import ./scale { is_fitted }
 import ./tiling { Choice, shows_all, shows_only }
 
@@ -212,31 +212,3 @@ pub fn Job.links(self) -> List<Cell> {
 
 // The nonblank sheets and the links, row by row from the bottom left.
 pub fn Job.plotted_cells(self) -> List<Cell> { (@nonblank_cells() + @links()).sorted() }
-
-pub fn Job.summary(self) -> Text {
-  Choice { chosen, other } = @choice
-  grid = chosen.grid
-  instead = "{other.grid.orientation.name} would take {other.sheets.size}"
-  rows = count_text(grid.row_count(), "row")
-  columns = count_text(grid.column_count(), "column")
-  links = @links().size
-  blank = grid.row_count() * grid.column_count() - chosen.sheets.size - links
-  up = if @bottom is none { "" } else { ", {in_mm(grid.covered.bottom)} mm up" }
-  summary = """
-    Wall:       {size_text(@wall)}
-    Lettering:  {size_text(grid.covered)}{up}
-    Sheets:     {chosen.sheets.size} {grid.orientation.name} ({instead})
-    Layout:     {rows} by {columns}, with {blank} left blank
-    """
-
-  steps = @order else return summary
-  measured = steps.count(step => step.from is none)
-  "{summary}\nHanging:    {steps.size} in all ({links} to link, {measured} to measure)"
-}
-
-fn size_text(rect: Rect) -> Text { "{in_mm(rect.width())} x {in_mm(rect.height())} mm" }
-
-// Int.with_noun won't do, since it puts commas in a large count.
-fn count_text(count: Int, noun: Str) -> Text {
-  if count == 1 { "1 {noun}" } else { "{count} {noun}s" }
-}

@@ -73,33 +73,3 @@ test "however the lettering is rounded, moving it changes no plot" (
   expect plan(drawing, across, tall, area, Length { units: up }).plots()
     == plan(drawing, across, tall, area).plots()
 }
-
-test "the summary compares the two orientations" {
-  expect plan(frame, mm(1000), mm(800), area).summary().lines() == [
-    "Wall:       1000 x 800 mm",
-    "Lettering:  1000 x 500 mm",
-    "Sheets:     10 landscape (portrait would take 14)",
-    "Layout:     3 rows by 4 columns, with 2 left blank",
-  ]
-}
-
-type Count = Int where 2 <= it <= 1200
-
-test "the summary's counts are in plain digits, however large" (rows: Count, columns: Count) {
-  // These sheets are 100 mm apart. An L, or its two ends with their links, takes a row and a
-  // column.
-  square = plot_area(Paper { width: mm(120), height: mm(120) }, mm(0), mm(20))
-  plotted = rows + columns - 1
-  (drawing, nonblank) = each(
-    ([Line(0, 0, columns, 0), Line(columns, 0, columns, rows)], plotted),
-    ([Line(0, 0, 0, 0), Line(columns, rows, columns, rows)], 2),
-  )
-
-  var planned = plan(drawing, mm(100 * columns), none, square)
-  planned.join(:unlimited)
-  expect planned.summary().lines()[2..] == [
-    "Sheets:     {nonblank} landscape (portrait would take {nonblank})",
-    "Layout:     {rows} rows by {columns} columns, with {rows * columns - plotted} left blank",
-    "Hanging:    {plotted} in all ({plotted - nonblank} to link, 1 to measure)",
-  ]
-}

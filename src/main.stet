@@ -13,6 +13,7 @@ import ./measure { Length, Paper }
 import ./plot_reader
 import ./plot_writer { PenNumber }
 import ./sheet_plot
+import ./summary
 import ./tiling { Sheet }
 
 // Enlarges an HP-GL plot to fit a wall, and writes it as overlapping sheets with alignment marks.
@@ -97,7 +98,7 @@ fn run(options: Options) {
     fail Failure.not_saved("can't create {options.out.text()}: {e}{advice}")
   }
 
-  Console.print(planned.summary())
+  Console.print(summary.write(planned))
 }
 
 fn failure_of(problem: job.Problem) -> Failure {
