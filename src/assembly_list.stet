@@ -40,7 +40,7 @@ fn directions(job: Job, margin: Length) -> Text {
 const headings: List<Text> = ["Sheet", "Left", "Right", "Bottom", "Top", "Across", "Up"]
 
 pub fn write(job: Job, margin: Length) -> Text {
-  rows = [headings] + job.plotted_cells().map(cell => row(job.choice.chosen.grid, cell))
+  rows = [headings] + job.plotted_cells().map(cell => row(job.grid(), cell))
   positions = unicode.format_table(rows, [:left, :right, :right, :right, :right, :right, :right])
   "{summary.write(job)}\n\n{directions(job, margin)}\n\n{positions}"
 }

@@ -14,12 +14,12 @@ data Picture { lettering: List<Line>, guides: List<Line> }
 
 // The map on one sheet of the job's paper.
 pub fn plot(job: Job, mark_pen: PenNumber) -> Text {
-  claim sheet_plot.stays_within(result, job.choice.chosen.grid.area)
+  claim sheet_plot.stays_within(result, job.grid().area)
 
   full_size = picture(job)
   around = geometry.bounds(full_size.guides)
   orientation: Orientation = if around.width() >= around.height() { :landscape } else { :portrait }
-  page = Grid { ..job.choice.chosen.grid, orientation }
+  page = Grid { ..job.grid(), orientation }
   cell = Cell { row: 0, column: 0 }
   fitted = full_size.fit(page.window(cell))
   sheet_plot.write_page(page, cell, fitted.lettering, fitted.guides, mark_pen)
@@ -29,8 +29,8 @@ pub fn plot(job: Job, mark_pen: PenNumber) -> Text {
 pub fn svg(job: Job) -> Html {
   Picture { lettering, guides } = picture(job)
   around = geometry.bounds(guides)
-  border = job.choice.chosen.grid.area.overlap
-  stroke = job.choice.chosen.grid.sheet_height() / 150
+  border = job.grid().area.overlap
+  stroke = job.grid().sheet_height() / 150
   view = "{around.left - border} {-around.top - border} {around.width() + 2 * border} {around.height() + 2 * border}"
   """
     <svg xmlns="http://www.w3.org/2000/svg" viewBox="{view}" fill="none" stroke-linecap="round">
@@ -53,11 +53,10 @@ fn svg_path(lines: [Line]) -> Text {
 
 // The lettering is put together from the sheets, so the map shows what will really be plotted.
 fn picture(job: Job) -> Picture {
-  tiling = job.choice.chosen
   var lettering = List<Line>(), guides = outline(job.wall)
-  for sheet in tiling.sheets { lettering.extend(sheet.lines) }
+  for sheet in job.sheets() { lettering.extend(sheet.lines) }
   for cell in job.plotted_cells() {
-    frame = marks.frame(tiling.grid, cell)
+    frame = marks.frame(job.grid(), cell)
     name = font.draw([cell.row_name(), cell.column_name()])
     guides.append(corners(frame))
     guides.append(scale.fit(name, middle_third(frame)))

@@ -11,7 +11,7 @@ test "each plotted sheet has its corners and a name, and a blank one doesn't" {
   planned = letter_job(400, 300)
   guides = picture(planned).guides
   cell = Cell { row: each(0, 1), column: each(0, 1) }
-  frame = marks.frame(planned.choice.chosen.grid, cell)
+  frame = marks.frame(planned.grid(), cell)
   is_plotted = cell.name() != "R2C2"
   expect corners(frame).all(arm => guides.has(arm)) == is_plotted
   expect guides.any(line => middle_third(frame).has_line(line)) == is_plotted

@@ -1,10 +1,10 @@
 // Plans a job from a drawing and the painter's measurements.
 import ./geometry { Line, Rect }
-import ./grid { Cell, PlotArea }
+import ./grid { Cell, Grid, PlotArea }
 import ./hanging { LinkLimit, Step }
 import ./measure { Length, Paper, Units, units_per_mm }
 import ./scale { is_fitted }
-import ./tiling { Choice, shows_all, shows_only }
+import ./tiling { Choice, Sheet, shows_all, shows_only }
 
 const smallest_overlap = 5 * units_per_mm
 
@@ -49,6 +49,20 @@ pub fn Problem.is_in_drawing(self) -> Bool {
 // The wall's bottom left corner is 0,0, and it's measured in plotter units. With no `bottom`, the
 // lettering is centered. Only a job that has been joined has an order to hang it in.
 pub data Job { wall: Rect, bottom: Length?, choice: Choice, order: List<Step>? = none }
+
+pub fn Job.grid(self) -> Grid {
+  claim result == @choice.chosen.grid
+
+  @choice.chosen.grid
+}
+
+// The nonblank sheets, without any links.
+pub fn Job.sheets(self) -> [Sheet] {
+  // The claims on saving call this too, so they couldn't tell if it left a sheet out.
+  claim result == @choice.chosen.sheets
+
+  @choice.chosen.sheets
+}
 
 pub fn plot_area(paper: Paper, margin: Length, overlap: Length) -> PlotArea {
   claim if succeeds { result.width + 2 * margin.units == paper.width.units }
@@ -184,12 +198,11 @@ fn in_proportion(side: Units?, numerator: Int, denominator: Int) -> Units? {
 // Whether the job has an order that hangs all its sheets, or has no order if no limit was given.
 pub spec fn Job.is_joined(self, limit: LinkLimit?) -> Bool {
   most = limit else return @order is none
-  @order is some(steps)
-    and hanging.is_order_of(steps, @choice.chosen.sheets.map(sheet => sheet.cell), most)
+  @order is some(steps) and hanging.is_order_of(steps, @sheets().map(sheet => sheet.cell), most)
 }
 
 pub fn Job.join(edit self, limit: LinkLimit) {
-  proved require @choice.chosen.sheets.all_distinct(sheet => sheet.cell)
+  proved require @sheets().all_distinct(sheet => sheet.cell)
   claim @is_joined(limit)
 
   // Neither the orientation nor any nonblank sheet changes.
@@ -198,7 +211,7 @@ pub fn Job.join(edit self, limit: LinkLimit) {
   @order = hanging.order(@nonblank_cells(), limit)
 }
 
-fn Job.nonblank_cells(self) -> List<Cell> { @choice.chosen.sheets.map(sheet => sheet.cell) }
+fn Job.nonblank_cells(self) -> List<Cell> { @sheets().map(sheet => sheet.cell) }
 
 pub fn Job.links(self) -> List<Cell> {
   claim every cell: Cell {

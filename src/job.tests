@@ -22,8 +22,8 @@ test "either side of the wall gives the other" {
 test "the lettering exactly fills a side that's given alone" (across: u8, up: u8, size: u8) {
   drawing = [Line(0, 0, Int(across) + 1, Int(up) + 1)]
   side = Length { units: Int(size) + 1 }
-  expect plan(drawing, side, none, area).choice.chosen.grid.covered.width() == side.units
-  expect plan(drawing, none, side, area).choice.chosen.grid.covered.height() == side.units
+  expect plan(drawing, side, none, area).grid().covered.width() == side.units
+  expect plan(drawing, none, side, area).grid().covered.height() == side.units
 }
 
 test "what can't be scaled is refused" {
@@ -38,14 +38,13 @@ test "what can't be scaled is refused" {
 test "the lettering may be set anywhere from the wall's bottom edge to its top, and no higher" {
   up = each(0, 1, 6000, 11_999, 12_000)
   planned = plan(frame, mm(1000), mm(800), area, Length { units: up })
-  expect planned.choice.chosen.grid.covered
-    == Rect { left: 0, bottom: up, right: 40_000, top: up + 20_000 }
+  expect planned.grid().covered == Rect { left: 0, bottom: up, right: 40_000, top: up + 20_000 }
   above = Length { units: each(12_001, 1 << 30) }
   expect plan(frame, mm(1000), mm(800), area, above) fails :too_high(Length { units: 12_000 })
 }
 
 test "lettering that fills the wall's height can't be raised, and stays centered across" {
-  expect plan(frame, mm(3000), mm(500), area, mm(0)).choice.chosen.grid.covered
+  expect plan(frame, mm(3000), mm(500), area, mm(0)).grid().covered
     == Rect { left: 40_000, bottom: 0, right: 80_000, top: 20_000 }
   expect plan(frame, mm(3000), mm(500), area, Length { units: 1 }) fails :too_high(Length {
     units: 0,
@@ -53,13 +52,12 @@ test "lettering that fills the wall's height can't be raised, and stays centered
 }
 
 test "a level line may lie along the wall's top edge" {
-  expect plan([Line(0, 7, 3, 7)], mm(100), mm(50), area, mm(50)).choice.chosen.sheets[0].lines
+  expect plan([Line(0, 7, 3, 7)], mm(100), mm(50), area, mm(50)).sheets()[0].lines
     == [Line(0, 2000, 4000, 2000)]
 }
 
 fn Job.plots(self) -> List<(Cell, Text)> {
-  chosen = @choice.chosen
-  chosen.sheets.map(sheet => (sheet.cell, sheet_plot.write(chosen.grid, sheet, 1)))
+  @sheets().map(sheet => (sheet.cell, sheet_plot.write(@grid(), sheet, 1)))
 }
 
 test "however the lettering is rounded, moving it changes no plot" (

@@ -6,6 +6,7 @@ import system
 import ./assembly_list
 import ./assembly_map
 import ./geometry { Line }
+import ./grid { Grid }
 import ./hanging { LinkLimit }
 import ./hanging_list
 import ./job { Job }
@@ -77,7 +78,7 @@ fn report(exit_code: u8, message: Str) -> u8 {
 fn run(options: Options) {
   // The job that's saved is of the drawing that was read, on the wall and paper that were given.
   claim before save(_, saved, margin, mark_pen) {
-    area = saved.choice.chosen.grid.area
+    area = saved.grid().area
     (last plot_reader.read returned drawing and saved.is_of(drawing, area))
       and job.is_wall(saved.wall, options.width, options.height)
       and saved.bottom == options.bottom
@@ -122,32 +123,35 @@ fn read_drawing(plot: cli.FileOrDash) -> List<Line> {
 }
 
 // The folder appears whole or not at all, so sheets of two different jobs are never mixed.
+// A job knows only the paper inside the margins, so `margin` comes beside it, for map.txt to say
+// how much to cut off.
 fn save(folder: Path, planned: Job, margin: Length, mark_pen: PenNumber) {
-  spec chosen = planned.choice.chosen
-  proved require every sheet in chosen.sheets { chosen.grid.covers_all(sheet.cell, sheet.lines) }
+  proved require every sheet in planned.sheets() {
+    planned.grid().covers_all(sheet.cell, sheet.lines)
+  }
 
   // Each sheet's plot is added under its own name, and nothing else is but the maps and hang.txt.
   claim before add_file(_, name, contents) {
     name is "map.plt" | "map.svg" | "map.txt" | "hang.txt" or any sheet: Sheet {
-      (chosen.sheets.has(sheet) or (planned.links().has(sheet.cell) and sheet.lines.is_empty()))
+      (planned.sheets().has(sheet) or (planned.links().has(sheet.cell) and sheet.lines.is_empty()))
         and name == "{sheet.cell.name()}.plt"
-        and sheet_plot.shows_sheet(contents, chosen.grid, sheet, mark_pen)
+        and sheet_plot.shows_sheet(contents, planned.grid(), sheet, mark_pen)
     }
   }
 
   claim before add_file(_, name, contents) {
-    if name == "map.plt" { sheet_plot.stays_within(contents, chosen.grid.area) }
+    if name == "map.plt" { sheet_plot.stays_within(contents, planned.grid().area) }
   }
 
   claim before add_file(_, name, contents) {
     if name == "hang.txt" {
       planned.order is some(order)
-        and hanging_list.is_list_of(contents, planned.wall, chosen.grid, order)
+        and hanging_list.is_list_of(contents, planned.wall, planned.grid(), order)
     }
   }
 
   claim if succeeds {
-    every sheet in chosen.sheets { add_file(name: "{sheet.cell.name()}.plt") returned _ }
+    every sheet in planned.sheets() { add_file(name: "{sheet.cell.name()}.plt") returned _ }
   }
 
   claim if succeeds {
@@ -163,7 +167,7 @@ fn save(folder: Path, planned: Job, margin: Length, mark_pen: PenNumber) {
   claim if succeeds and planned.order is not none { add_file(name: "hang.txt") returned _ }
   claim if succeeds { file_trees.save_tree_with returned _ }
 
-  tiling = planned.choice.chosen
+  links = planned.links().map(cell => Sheet { cell, lines: [] })
   settings = system.TreeOptions {
     max_total_bytes: Size.largest(),
     max_entries: Size.largest(),
@@ -176,18 +180,20 @@ fn save(folder: Path, planned: Job, margin: Length, mark_pen: PenNumber) {
     add_file(edit tree, "map.svg", assembly_map.svg(planned).text())
     add_file(edit tree, "map.txt", assembly_list.write(planned, margin))
     if planned.order is some(order) {
-      add_file(edit tree, "hang.txt", hanging_list.write(planned.wall, tiling.grid, order))
+      add_file(edit tree, "hang.txt", hanging_list.write(planned.wall, planned.grid(), order))
     }
 
-    for sheet in tiling.sheets {
-      add_file(edit tree, "{sheet.cell.name()}.plt", sheet_plot.write(tiling.grid, sheet, mark_pen))
-    }
-
-    for cell in planned.links() {
-      link = Sheet { cell, lines: [] }
-      add_file(edit tree, "{cell.name()}.plt", sheet_plot.write(tiling.grid, link, mark_pen))
-    }
+    add_sheets(edit tree, planned.grid(), planned.sheets(), mark_pen)
+    add_sheets(edit tree, planned.grid(), links, mark_pen)
   })
+}
+
+fn add_sheets(edit tree: TreeWriter, grid: Grid, sheets: [Sheet], mark_pen: PenNumber) {
+  proved require every sheet in sheets { grid.covers_all(sheet.cell, sheet.lines) }
+
+  for sheet in sheets {
+    add_file(edit tree, "{sheet.cell.name()}.plt", sheet_plot.write(grid, sheet, mark_pen))
+  }
 }
 
 fn add_file(edit tree: TreeWriter, name: Str, contents: Str) {
