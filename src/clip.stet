@@ -149,11 +149,11 @@ pub fn clip(line: Line, window: Rect) -> Line? {
     if result is some(ours) { cut_is_unique(piece, ours, line, window) }
   }
 
-  run = max((line.to.x - line.from.x).abs(), 1)
-  rise = max((line.to.y - line.from.y).abs(), 1)
-  ticks = run * rise
-  x = Axis { start: line.from.x, end: line.to.x, ticks, ticks_per_unit: rise }
-  y = Axis { start: line.from.y, end: line.to.y, ticks, ticks_per_unit: run }
+  width = max((line.to.x - line.from.x).abs(), 1)
+  height = max((line.to.y - line.from.y).abs(), 1)
+  ticks = width * height
+  x = Axis { start: line.from.x, end: line.to.x, ticks, ticks_per_unit: height }
+  y = Axis { start: line.from.y, end: line.to.y, ticks, ticks_per_unit: width }
 
   (first_x, last_x) = x.ticks_within(window.left, window.right)
   (first_y, last_y) = y.ticks_within(window.bottom, window.top)

@@ -24,14 +24,14 @@ test "the longest line is cut exactly" {
   expect clip(Line(0, 0, far, far), corner) == Line(far - 10, far - 10, far, far)
 }
 
-test "matches walking along the line in small steps" (small: SmallLine) {
+test "matches looking at many points along the line" (small: SmallLine) {
   line = small.line()
   (dx, dy) = (line.to.x - line.from.x, line.to.y - line.from.y)
-  steps = 3 * max(dx.abs(), 1) * max(dy.abs(), 1)
+  parts = 3 * max(dx.abs(), 1) * max(dy.abs(), 1)
   var inside = List<(F64, F64)>()
-  for step in 0..=steps {
-    x = F64(line.from.x) + F64(dx * step) / F64(steps)
-    y = F64(line.from.y) + F64(dy * step) / F64(steps)
+  for index in 0..=parts {
+    x = F64(line.from.x) + F64(dx * index) / F64(parts)
+    y = F64(line.from.y) + F64(dy * index) / F64(parts)
     if 10.0 <= x <= 30.0 and 10.0 <= y <= 20.0 { inside.push((x, y)) }
   }
 

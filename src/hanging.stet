@@ -77,31 +77,36 @@ pub fn order(nonblank: [Cell], limit: LinkLimit) -> List<Step> {
   first = nonblank.min() else return []
   var gaps = nonblank.filter(cell => cell != first).map(unhung => Gap { unhung, hung: first })
   gaps.sort_by(gap => gap.unhung)
-  var wall = Wall {
+  var progress = Progress {
     nonblank: proof_only(copy nonblank),
     limit,
     steps: [Step { cell: first, from: none, is_link: false }],
     gaps,
   }
 
-  while wall.gaps.find_min_by(gap => gap.length()) is some(shortest) {
-    invariant wall.is_in_order()
+  while progress.gaps.find_min_by(gap => gap.length()) is some(shortest) {
+    invariant progress.is_in_order()
 
-    if limit.allows(wall.gaps[shortest].length() - 1) {
-      wall.cross(shortest)
+    if limit.allows(progress.gaps[shortest].length() - 1) {
+      progress.cross(shortest)
     } else {
-      wall.measure_earliest()
+      progress.measure_earliest()
     }
   }
 
-  wall.steps
+  progress.steps
 }
 
 // A pattern that's partly hung. The gaps are in the order of their unhung sheets, so the first of
 // the shortest is the one that wins a tie.
-data Wall { nonblank: ProofOnly<List<Cell>>, limit: LinkLimit, steps: List<Step>, gaps: List<Gap> }
+data Progress {
+  nonblank: ProofOnly<List<Cell>>,
+  limit: LinkLimit,
+  steps: List<Step>,
+  gaps: List<Gap>,
+}
 
-fn Wall.measure_earliest(edit self) {
+fn Progress.measure_earliest(edit self) {
   proved require @is_in_order(), @limit is :at_most(_)
   claim @is_in_order()
 
@@ -110,7 +115,7 @@ fn Wall.measure_earliest(edit self) {
 }
 
 // Hangs a link at each place in the gap, and then the sheet at its end.
-fn Wall.cross(edit self, shortest: Size) {
+fn Progress.cross(edit self, shortest: Size) {
   proved require @is_in_order(), shortest < @gaps.size
   proved require every gap in @gaps {
     apart(@gaps[shortest].unhung, @gaps[shortest].hung) <= apart(gap.unhung, gap.hung)
@@ -138,7 +143,7 @@ fn next_place(from: Cell, to: Cell) -> Cell {
   }
 }
 
-fn Wall.hang(edit self, step: Step) {
+fn Progress.hang(edit self, step: Step) {
   proved require @is_sound(), @may_hang(step)
   claim @is_sound()
   claim @steps == old @steps + [step]

@@ -16,7 +16,7 @@ pub fn lines_of(small: [SmallLine], times: Int = 1) -> List<Line> {
 
 // Reads a plot whose coordinates are whole, and returns its lines in plotter units.
 pub fn read_units(plot: Str) -> List<Line> {
-  n = instructions.steps_per_unit
+  n = instructions.millionths_per_unit
   lines = plot_reader.read(plot)
   lines.map(line => Line(line.from.x / n, line.from.y / n, line.to.x / n, line.to.y / n))
 }

@@ -3,8 +3,8 @@ import scan { Scanner }
 import ./measure { max_units }
 
 // A drawing is read in millionths of a plotter unit, since enlarging it makes fractions matter.
-pub const steps_per_unit = 1_000_000
-pub const max_steps = max_units * steps_per_unit
+pub const millionths_per_unit = 1_000_000
+pub const max_millionths = max_units * millionths_per_unit
 
 const quote = "\""
 const digits = ascii_set_where(c => c is '0'..='9')
@@ -15,7 +15,7 @@ const between_instructions = ascii_set("; \t\r\n")
 
 pub data Instruction {
   name: Text,
-  numbers: List<Int> = [],  // These are in steps.
+  numbers: List<Int> = [],  // These are in millionths.
   offset: Size,             // Where it starts in the file.
   end: Size,                // Where its name or its last parameter ends.
 }
@@ -117,14 +117,15 @@ fn Instruction.skip_text(edit self, edit scanner: Scanner) {
 
 fn Instruction.add_number(edit self, edit scanner: Scanner) {
   offset = scanner.offset()
-  if read_number(edit scanner) is some(steps) {
-    @numbers.push(steps)
+  if read_number(edit scanner) is some(millionths) {
+    @numbers.push(millionths)
   } else if kind_of(@name).limits_numbers {
     fail scanner.error_at(offset, "this number is beyond a plotter's range")
   }
 }
 
-// Returns the number in steps, or none if it's out of range. Places after the sixth are dropped.
+// Returns the number in millionths, or none if it's out of range. Places after the sixth are
+// dropped.
 fn read_number(edit scanner: Scanner) -> Int? {
   offset = scanner.offset()
   is_negative = not scanner.eat("+") and scanner.eat("-")
@@ -134,9 +135,9 @@ fn read_number(edit scanner: Scanner) -> Int? {
     fail scanner.error_at(offset, "expected a number")
   }
 
-  if "{whole}{fraction.first_bytes(6).pad_end(6, '0')}".to_int() is some(steps)
-      and steps <= max_steps {
-    return if is_negative { -steps } else { steps }
+  if "{whole}{fraction.first_bytes(6).pad_end(6, '0')}".to_int() is some(millionths)
+      and millionths <= max_millionths {
+    return if is_negative { -millionths } else { millionths }
   }
 
   none

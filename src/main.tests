@@ -278,7 +278,7 @@ test "a count of over a thousand columns has no comma" with scenarios {
   })
 }
 
-const two_strokes = "IN;PU0,0;PD100,0;PU600,300;PD700,300;"
+const far_apart_strokes = "IN;PU0,0;PD100,0;PU600,300;PD700,300;"
 const chop_bar: Str = embed "../examples/chop-bar.plt"
 
 test "a gap that needs as many links as --join allows is filled" with scenarios {
@@ -291,7 +291,7 @@ test "a gap that needs as many links as --join allows is filled" with scenarios 
       Hanging:    4 in all (2 to link, 1 to measure)
 
       """
-    expect run_command("- --width 700mm --join 2 -o job", input: two_strokes)
+    expect run_command("- --width 700mm --join 2 -o job", input: far_apart_strokes)
       == CommandResult { stdout: summary }
     expect saved("job/map.txt").starts_with(summary)
     expect saved("job/hang.txt") == """
@@ -314,7 +314,7 @@ test "a gap that needs one link too many is left to be measured" with scenarios 
       Hanging:    2 in all (0 to link, 2 to measure)
 
       """
-    expect run_command("- --width 700mm --join 1 -o job", input: two_strokes)
+    expect run_command("- --width 700mm --join 1 -o job", input: far_apart_strokes)
       == CommandResult { stdout: summary }
     expect read_file("job/R1C2.plt") is none and read_file("job/R1C3.plt") is none
     expect saved("job/hang.txt").lines()[1]
@@ -439,7 +439,7 @@ test "the example at 12 m is joined but for the gap between its words" with scen
 test "a --join that isn't a whole number up to 1000, or all, saves nothing" with scenarios {
   with_tool(() => {
     limit = each("1.5", "1001", "-1", "none", "")
-    result = run_command("- --width 700mm -o job --join {limit}", input: two_strokes)
+    result = run_command("- --width 700mm -o job --join {limit}", input: far_apart_strokes)
     expect result.exit_code == 2 and result.stdout == ""
     expect result.stderr.lines()[0].contains("--join")
     expect read_file("job/map.txt") is none
@@ -462,7 +462,7 @@ test "the example is set above a shop's door" with scenarios {
 }
 
 fn run_on_tall_wall(options: Str) -> CommandResult {
-  run_command("- -o job --width 700mm --height 2m {options}", input: two_strokes)
+  run_command("- -o job --width 700mm --height 2m {options}", input: far_apart_strokes)
 }
 
 test "hang.txt measures to where --bottom has moved the sheets" with scenarios {
@@ -536,7 +536,7 @@ test "--bottom is the height of the ink, and not of a move with the pen lifted" 
 test "--bottom needs both sides of the wall, whatever the plot holds" with scenarios {
   with_tool(() => {
     side = each("--width 700mm", "--height 2m", "")
-    expect run_command("- -o job --bottom 0mm {side}", input: each(two_strokes, "", "CI50;"))
+    expect run_command("- -o job --bottom 0mm {side}", input: each(far_apart_strokes, "", "CI50;"))
       == refused(2, "--bottom needs both --width and --height (see --help)")
     expect read_file("job/map.txt") is none
   })
@@ -573,7 +573,7 @@ test "whatever fails, there's a whole pattern or none" with scenarios {
 }
 
 test "whatever fails, a joined pattern is whole too" with scenarios {
-  scenarios.run(main, autostart: false, files: [("two.plt", two_strokes)], () => {
+  scenarios.run(main, autostart: false, files: [("two.plt", far_apart_strokes)], () => {
     check_all_or_nothing("two.plt --width 40cm --join all -o job")
   })
 }

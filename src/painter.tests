@@ -152,8 +152,8 @@ test "the sheets, hung by their marks, show the drawing and nothing else" (
 
 fn expect_shown(line: Line, sheets: [HungSheet]) {
   (dx, dy) = (line.to.x - line.from.x, line.to.y - line.from.y)
-  for step in 0..=50 {
-    point = Point(line.from.x + dx * step / 50, line.from.y + dy * step / 50)
+  for index in 0..=50 {
+    point = Point(line.from.x + dx * index / 50, line.from.y + dy * index / 50)
     expect sheets.any(sheet => sheet.covers(point))
     for sheet in sheets {
       if sheet.covers(point) { expect sheet.lettering.any(piece => is_on(point, piece)) }
@@ -345,8 +345,8 @@ fn path_in(svg: Str, color: Str) -> List<Line> {
   elements = svg.lines()
   element = elements.first_where(line => line.contains(color)) else panic("a path has this color")
   (_, some(rest)) = element.cut_text(` d="`) else panic("a path has data")
-  steps = rest.cut('"').0.replace("M", " ").replace("L", " ")
-  numbers = steps.words().map(number)
+  coordinates = rest.cut('"').0.replace("M", " ").replace("L", " ")
+  numbers = coordinates.words().map(number)
   numbers.chunks(4).map(line => Line(line[0], -line[1], line[2], -line[3]))
 }
 

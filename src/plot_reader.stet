@@ -5,7 +5,7 @@ import ./geometry { Line }
 import ./instructions { Instruction, read_instruction }
 import ./plotter { Plotter }
 
-// Returns the lines in the order they're drawn, with their coordinates in steps.
+// Returns the lines in the order they're drawn, with their coordinates in millionths of a unit.
 pub fn read(text: Str) -> List<Line> {
   plot = damage.without_padding(text.trim_prefix("\u{feff}"))
   var scanner = scan.new(plot)

@@ -1,8 +1,8 @@
 import ./geometry { Point }
-import ./instructions { steps_per_unit }
+import ./instructions { millionths_per_unit }
 
-fn in_steps(lines: [Line]) -> List<Line> {
-  n = steps_per_unit
+fn in_millionths(lines: [Line]) -> List<Line> {
+  n = millionths_per_unit
   lines.map(line => Line(line.from.x * n, line.from.y * n, line.to.x * n, line.to.y * n))
 }
 
@@ -13,29 +13,29 @@ fn refusal(text: Str) -> Text {
 
 test "only moves with the pen down are drawn" {
   expect read("IN;PU1,2;PD3,4,5,6;PU7,8,9,9;PD;PA0,1;PU;")
-    == in_steps([Line(1, 2, 3, 4), Line(3, 4, 5, 6), Line(9, 9, 0, 1)])
+    == in_millionths([Line(1, 2, 3, 4), Line(3, 4, 5, 6), Line(9, 9, 0, 1)])
   expect read("PA1,1,2,2;PR3,3;").is_empty()
   expect read("").is_empty()
 }
 
-test "relative steps last until PA or IN" {
+test "relative moves last until PA or IN" {
   expect read("PR5,5;PD1,0;PU0,-2;PD-1,0;PA9,9;")
-    == in_steps([Line(5, 5, 6, 5), Line(6, 3, 5, 3), Line(5, 3, 9, 9)])
+    == in_millionths([Line(5, 5, 6, 5), Line(6, 3, 5, 3), Line(5, 3, 9, 9)])
   expect read("PR;PD5,5;IN;PD1,1,2,2;")
-    == in_steps([Line(0, 0, 5, 5), Line(0, 0, 1, 1), Line(1, 1, 2, 2)])
+    == in_millionths([Line(0, 0, 5, 5), Line(0, 0, 1, 1), Line(1, 1, 2, 2)])
 }
 
 test "a pen that's lowered and lifted leaves a dot" {
-  expect read("PU3,4;PD;PU5,5;") == in_steps([Line(3, 4, 3, 4)])
+  expect read("PU3,4;PD;PU5,5;") == in_millionths([Line(3, 4, 3, 4)])
 }
 
 test "a pen that's been put away draws nothing" {
-  expect read("{each("SP0", "SP")};PD1,1;SP2;PD2,2;") == in_steps([Line(1, 1, 2, 2)])
+  expect read("{each("SP0", "SP")};PD1,1;SP2;PD2,2;") == in_millionths([Line(1, 1, 2, 2)])
 }
 
 test "the ways to spell one line" {
   text = each("pu1,2pd3,-4", "PU 1 2 ;\r\nPD 3 , -4\r\n", "PU+1+2;;PD3-4,;", "PU1.,2.0PDPA3,\n-4")
-  expect read("{text}SP0") == in_steps([Line(1, 2, 3, -4)])
+  expect read("{text}SP0") == in_millionths([Line(1, 2, 3, -4)])
 }
 
 test "fractions are kept" {
@@ -74,22 +74,22 @@ const exported = "\u{feff}\u{1b}.(;\u{1b}.I81;;17:IN;IP0,0,9,9;SC;RO0;VS20;LT;PG
   + "PU1,2;PD3,4;PU;SP0;PG;\u{1b}.Z\u{1a}\u{0}"
 
 test "what a drawing program puts around its lines is passed over" {
-  expect read(exported) == in_steps([Line(1, 2, 3, 4)])
+  expect read(exported) == in_millionths([Line(1, 2, 3, 4)])
 }
 
 test "a serial sequence doesn't swallow the digits after it" {
   expect refusal("PD100,1\u{1b}.B00;") == "1:11 expected a colon after the serial line's settings"
 }
 
-const two_strokes = "IN;SP1;PU10,20;PD300,400,50,60.5;PU;PR70,-80;PD90,100;PU;"
+const plain_plot = "IN;SP1;PU10,20;PD300,400,50,60.5;PU;PR70,-80;PD90,100;PU;"
 
 test "wherever a serial sequence falls, the drawing is the same or is refused" {
   sequence = each("\u{1b}.B", "\u{1b}.(", "\u{1b}.M:", "\u{1b}.I81;;17:")
-  for at in 0..=two_strokes.size {
-    plot = "{two_strokes[..at]}{sequence}{two_strokes[at..]}"
-    is_between_instructions = at == 0 or two_strokes[at - 1] == ';'
+  for at in 0..=plain_plot.size {
+    plot = "{plain_plot[..at]}{sequence}{plain_plot[at..]}"
+    is_between_instructions = at == 0 or plain_plot[at - 1] == ';'
     if is_between_instructions or refusal(plot) == "accepted" {
-      expect read(plot) == read(two_strokes)
+      expect read(plot) == read(plain_plot)
     }
   }
 }
@@ -149,12 +149,12 @@ const stray_quote =
   "this comes straight after a closing quote: a quote inside a text has to be written twice"
 
 test "two sizes with bare inch marks never hide the instructions between them" (
-  between: List<Step>,
+  between: List<Verb>,
   first: i8,
   second: i8,
 ) {
   name = each("CO", "BP1,")
-  start = "{name}\"{first}\"\";{between.map(step => step.text).join(";")}\n{name}\""
+  start = "{name}\"{first}\"\";{between.map(verb => verb.text).join(";")}\n{name}\""
   expect refusal("{start}{second}\"\";PD1,2;") == "2:{name.size + 2} {stray_quote}"
 }
 
@@ -203,9 +203,9 @@ test "a comment, or set-up that's passed over, changes nothing between any two i
   }
 }
 
-test "wherever BP comes, it does what PG and then IN do" (before: List<Step>, after: List<Step>) {
-  start = "PU7,8;" + before.map(step => step.text).join(";")
-  rest = after.map(step => step.text).join(";") + "PD1,2,3,4;"
+test "wherever BP comes, it does what PG and then IN do" (before: List<Verb>, after: List<Verb>) {
+  start = "PU7,8;" + before.map(verb => verb.text).join(";")
+  rest = after.map(verb => verb.text).join(";") + "PD1,2,3,4;"
   expect refusal("{start}BP5,1;{rest}") == refusal("{start}PG;IN;{rest}")
   if refusal("{start}PG;IN;{rest}") == "accepted" {
     expect read("{start}BP5,1;{rest}") == read("{start}PG;IN;{rest}")
@@ -222,7 +222,7 @@ test "the gaps in a dashed or dotted line aren't inked over" {
 }
 
 test "a dashed line type that nothing is drawn with does no harm" {
-  expect read("LT2;{each("LT", "IN", "DF", "BP")};PD10,10;") == in_steps([Line(0, 0, 10, 10)])
+  expect read("LT2;{each("LT", "IN", "DF", "BP")};PD10,10;") == in_millionths([Line(0, 0, 10, 10)])
 }
 
 test "two pages aren't drawn over each other" {
@@ -238,7 +238,7 @@ test "two strokes aren't joined up when the PU between them has been zeroed" {
 }
 
 test "any blanked stretch before a file's last instruction is damage, from its first byte" {
-  plot = each("", "\u{1b}.I81;;17:BP1,\"a\nb\";\r\nCO\"12\"\"\";\n") + two_strokes
+  plot = each("", "\u{1b}.I81;;17:BP1,\"a\nb\";\r\nCO\"12\"\"\";\n") + plain_plot
   (first, kind) = each(("\u{0}", "zero"), ("\u{1a}", "Ctrl-Z"))
   later = each("\u{0}", "\u{1a}")
   for end in 1..=plot.size - "PU;".size {
@@ -274,7 +274,7 @@ test "Ctrl-Z bytes give the same drawing as zero bytes in their place, or both a
 
 test "padding at a file's end changes nothing" {
   padding = each("\u{0}\u{0}", "\u{1a}\u{0}", "\r\n\u{0}\u{1a}\r\n")
-  expect read(two_strokes + padding) == read(two_strokes)
+  expect read(plain_plot + padding) == read(plain_plot)
 }
 
 test "a damaged file is read or refused, with no panic" (position: u8, new_byte: u8?) {
@@ -298,7 +298,7 @@ test "any mix of absolute and relative moves draws just those with the pen down"
     at = to
   }
 
-  expect read(text).filter(line => not line.is_dot()) == in_steps(expected)
+  expect read(text).filter(line => not line.is_dot()) == in_millionths(expected)
 }
 
 test "wherever a file is cut, it's refused or has only the first lines of the whole drawing" (
@@ -352,7 +352,7 @@ test "any other last instruction needs no ending" {
   expect read("PD1,2{each("IN", "DF", "SP0", "PG", "LT", "VS20", "IP0,0,9,9")}") == read("PD1,2;")
 }
 
-table Step     | text: Str {
+table Verb     | text: Str {
   lift         | "PU"
   lower        | "PD"
   absolute     | "PA"
@@ -367,41 +367,41 @@ table Step     | text: Str {
 
 // With so few places, the pen often comes back to one.
 type Near = Int where -1 <= it <= 1
-data Order { step: Step, points: List<(Near, Near)> }
+data Command { verb: Verb, points: List<(Near, Near)> }
 
 test "any mix of instructions draws what a plain plotter does, dots included" (
-  orders: List<Order>,
+  commands: List<Command>,
 ) {
-  compare_with_plain_plotter(orders)
+  compare_with_plain_plotter(commands)
 }
 
 test "in any four instructions, just those that leave dashed ink are refused" {
-  var choices = Step.all.map(step => Order { step, points: [] })
-  choices.push(Order { step: :relative, points: [(0, 0)] })
-  choices.push(Order { step: :absolute, points: [(1, 1)] })
+  var choices = Verb.all.map(verb => Command { verb, points: [] })
+  choices.push(Command { verb: :relative, points: [(0, 0)] })
+  choices.push(Command { verb: :absolute, points: [(1, 1)] })
   pairs = choices.flat_map(first => choices.map(second => (first, second)))
   for (first, second) in pairs {
     for (third, fourth) in pairs { compare_with_plain_plotter([first, second, third, fourth]) }
   }
 }
 
-fn compare_with_plain_plotter(orders: [Order]) {
+fn compare_with_plain_plotter(commands: [Command]) {
   var text = "", expected = List<Line>()
   var at = Point(0, 0), is_down = false, has_pen = true, is_relative = false, is_dashed = false
-  for Order { step, points } in orders {
-    var instruction = "{step.text}"
+  for Command { verb, points } in commands {
+    var instruction = "{verb.text}"
     earlier_lines = expected.size
-    if step == :lower and has_pen and not is_down { expected.push(Line { from: at, to: at }) }
-    match step {
-      :lift | :lower => is_down = step == :lower
-      :absolute | :relative | :defaults => is_relative = step == :relative
-      :take_pen | :put_pen_away => has_pen = step == :take_pen
+    if verb == :lower and has_pen and not is_down { expected.push(Line { from: at, to: at }) }
+    match verb {
+      :lift | :lower => is_down = verb == :lower
+      :absolute | :relative | :defaults => is_relative = verb == :relative
+      :take_pen | :put_pen_away => has_pen = verb == :take_pen
       :initialize => (at, is_down, has_pen, is_relative) = (Point(0, 0), false, true, false)
-      :dashed | :solid => is_dashed = step == :dashed
+      :dashed | :solid => is_dashed = verb == :dashed
     }
 
-    if step is :defaults | :initialize { is_dashed = false }
-    if step is :lift | :lower | :absolute | :relative {
+    if verb is :defaults | :initialize { is_dashed = false }
+    if verb is :lift | :lower | :absolute | :relative {
       for (x, y) in points {
         instruction.add("{x},{y} ")
         to = if is_relative { Point(at.x + x, at.y + y) } else { Point(x, y) }
@@ -411,9 +411,9 @@ fn compare_with_plain_plotter(orders: [Order]) {
     }
 
     if is_dashed and expected.size > earlier_lines {
-      expect refusal("{text}{instruction};") == "1:{text.size + 1} {step.text} {dashed_advice}"
+      expect refusal("{text}{instruction};") == "1:{text.size + 1} {verb.text} {dashed_advice}"
 
-      // Take that advice, so that the rest of the orders are tried too.
+      // Take that advice, so that the rest of the commands are tried too.
       text.add("LT")
       is_dashed = false
     }
@@ -422,7 +422,7 @@ fn compare_with_plain_plotter(orders: [Order]) {
   }
 
   expect refusal("{text};") == "accepted"
-  expect visible(read("{text};")) == visible(in_steps(expected))
+  expect visible(read("{text};")) == visible(in_millionths(expected))
 }
 
 // Leaves out each dot that the next line starts on.

@@ -1,6 +1,6 @@
 // Follows instructions as a plotter would, and refuses those whose ink a pattern can't show.
 import ./geometry { Line, Point }
-import ./instructions { Instruction, max_steps, steps_per_unit }
+import ./instructions { Instruction, max_millionths, millionths_per_unit }
 import ./pen { Pen, with_line }
 
 pub type Plotter {
@@ -101,7 +101,7 @@ fn Plotter.set_up(edit self, instruction: Instruction) {
     "IN" => @initialize()
     "SP" => match instruction.numbers {
       [] | [0] => @pen.set_held(false)
-      [number] if number >= steps_per_unit => @pen.set_held(true)
+      [number] if number >= millionths_per_unit => @pen.set_held(true)
       else => fail Refusal.bad_pen
     }
     "DF" => @restore_defaults()
@@ -148,7 +148,7 @@ spec fn Trace.through(self, numbers: [Int], count: Int, is_relative: Bool) -> Tr
   y = numbers[2 * count - 1] + if is_relative { before.end.y } else { 0 }
 
   // Such a move is refused, and its target might not fit in a Point.
-  if max(x.abs(), y.abs()) > max_steps { return before }
+  if max(x.abs(), y.abs()) > max_millionths { return before }
 
   end = Point { x, y }
   Trace { ink: with_line(before.ink, Line { from: before.end, to: end }), end }
@@ -172,7 +172,7 @@ fn Plotter.move_through(edit self, coordinates: [Int]) {
       and x == coordinates[2 * index]
       and y == coordinates[2 * index + 1]
     target = if @is_relative { Point(@pen.at.x + x, @pen.at.y + y) } else { Point(x, y) }
-    if max(target.x.abs(), target.y.abs()) > max_steps { fail Refusal.out_of_range }
+    if max(target.x.abs(), target.y.abs()) > max_millionths { fail Refusal.out_of_range }
     @pen.move_to(target)
   }
 }

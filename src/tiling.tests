@@ -113,10 +113,10 @@ test "inking a line's points again never changes which sheets are plotted" (
 
 // A dot at each whole point that's exactly on the line.
 fn dots_along(line: Line) -> List<Line> {
-  (run, rise) = (line.to.x - line.from.x, line.to.y - line.from.y)
-  steps = max(run.abs().gcd(rise.abs()), 1)
-  List.filled_by(steps + 1, step => {
-    at = Point(line.from.x + run / steps * step, line.from.y + rise / steps * step)
+  (dx, dy) = (line.to.x - line.from.x, line.to.y - line.from.y)
+  parts = max(dx.abs().gcd(dy.abs()), 1)
+  List.filled_by(parts + 1, index => {
+    at = Point(line.from.x + dx / parts * index, line.from.y + dy / parts * index)
     Line { from: at, to: at }
   })
 }

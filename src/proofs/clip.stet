@@ -96,11 +96,11 @@ pub proof fn cut_exists(place: Place, line: Line, window: Rect) {
   require place.is_inside(line, window)
   claim any piece: Line { is_cut(piece, line, window) }
 
-  run = max((line.to.x - line.from.x).abs(), 1)
-  rise = max((line.to.y - line.from.y).abs(), 1)
-  prove 1 <= run * rise <= max_units * max_units
-  x = Axis { start: line.from.x, end: line.to.x, ticks: run * rise, ticks_per_unit: rise }
-  y = Axis { start: line.from.y, end: line.to.y, ticks: run * rise, ticks_per_unit: run }
+  width = max((line.to.x - line.from.x).abs(), 1)
+  height = max((line.to.y - line.from.y).abs(), 1)
+  prove 1 <= width * height <= max_units * max_units
+  x = Axis { start: line.from.x, end: line.to.x, ticks: width * height, ticks_per_unit: height }
+  y = Axis { start: line.from.y, end: line.to.y, ticks: width * height, ticks_per_unit: width }
   axis_returns(x, window.left, window.right)
   axis_returns(y, window.bottom, window.top)
   prove clip(line, window) is some(piece) and is_cut(piece, line, window)

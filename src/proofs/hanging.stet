@@ -1,22 +1,22 @@
 part of hanging
 
-spec fn Wall.is_in_order(self) -> Bool {
+spec fn Progress.is_in_order(self) -> Bool {
   @is_sound() and every cell in @nonblank { is_hung(cell, @steps) or @is_waiting(cell) }
 }
 
 // Whether every nonblank sheet is hung or has a gap, apart from the one that's being hung.
-spec fn Wall.has_all_but(self, in_hand: Cell) -> Bool {
+spec fn Progress.has_all_but(self, in_hand: Cell) -> Bool {
   every cell in @nonblank {
     cell == in_hand or is_hung(cell, @steps) or @is_waiting(cell)
   }
 }
 
-spec fn Wall.is_waiting(self, cell: Cell) -> Bool {
+spec fn Progress.is_waiting(self, cell: Cell) -> Bool {
   any gap in @gaps { gap.unhung == cell }
 }
 
 // Whether the steps and the gaps that there are, are right.
-spec fn Wall.is_sound(self) -> Bool {
+spec fn Progress.is_sound(self) -> Bool {
   can_follow(@steps, @nonblank, @limit)
     and @gaps.all_distinct(gap => gap.unhung)
     and every gap in @gaps { @nonblank.has(gap.unhung) and gap.is_shortest(@steps) }
@@ -28,7 +28,7 @@ spec fn Gap.is_shortest(self, steps: [Step]) -> Bool {
     and every step in steps { 0 < apart(@unhung, @hung) <= apart(@unhung, step.cell) }
 }
 
-spec fn Wall.may_hang(self, step: Step) -> Bool {
+spec fn Progress.may_hang(self, step: Step) -> Bool {
   not is_hung(step.cell, @steps)
     and not @is_waiting(step.cell)
     and step.is_link == not @nonblank.has(step.cell)
@@ -41,7 +41,7 @@ spec fn Wall.may_hang(self, step: Step) -> Bool {
 
 // Whether no other sheet is in the way, since none that's hung is nearer to `to`, and none that's
 // unhung is nearer to `from`.
-spec fn Wall.is_clear(self, from: Cell, to: Cell) -> Bool {
+spec fn Progress.is_clear(self, from: Cell, to: Cell) -> Bool {
   is_hung(from, @steps)
     and (every step in @steps { apart(to, from) <= apart(to, step.cell) })
     and every gap in @gaps {
