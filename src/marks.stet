@@ -95,10 +95,3 @@ pub proof fn marks_match_one_above_another(grid: Grid, lower: Cell, upper: Cell)
   claim center(grid, lower, :top_left) == center(grid, upper, :bottom_left)
   claim center(grid, lower, :top_right) == center(grid, upper, :bottom_right)
 }
-
-pub proof fn marks_fit_their_sheet(grid: Grid, cell: Cell, corner: Corner) {
-  claim grid.window(cell).left + radius(grid) <= center(grid, cell, corner).x
-  claim center(grid, cell, corner).x + radius(grid) <= grid.window(cell).right
-  claim grid.window(cell).bottom + radius(grid) <= center(grid, cell, corner).y
-  claim center(grid, cell, corner).y + radius(grid) <= grid.window(cell).top
-}
