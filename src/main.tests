@@ -80,57 +80,44 @@ fn refused(exit_code: Int, message: Str) -> CommandResult {
 fn saved(path: Str) -> Text { read_file(path) else panic("the file was saved") }
 
 test "a letter is enlarged onto three sheets, and the blank one isn't written" with scenarios {
-  with_tool(() => {
-    summary = """
-      Wall:       400 x 300 mm
-      Lettering:  400 x 300 mm
-      Sheets:     3 landscape (portrait would take 4)
-      Layout:     2 rows by 2 columns, with 1 left blank
-
-      """
-    expect run_command("{each("l.plt", "-")} --width 40cm -o job", input: letter_l)
-      == CommandResult { stdout: summary }
-    expect saved("job/R1C1.plt").contains("SP1;\nPU0,7200;\nPD0,0;\nPD10680,0;\nPU;\n")
-    expect saved("job/R1C2.plt").contains("SP1;\nPU0,0;\nPD6120,0;\nPU;\n")
-    expect saved("job/R2C1.plt").contains("SP1;\nPU0,5600;\nPD0,0;\nPU;\n")
-    expect read_file("job/R2C2.plt") is none and read_file("job/hang.txt") is none
-    expect saved("job/map.plt").starts_with("IN;") and saved("job/map.svg").starts_with("<svg")
+  pattern = pattern_from("{each("l.plt", "-")} --width 40cm -o job", letter_l)
+  pattern.expect_summary(Summary {
+    wall: "400 x 300 mm",
+    lettering: "400 x 300 mm",
+    sheets: "3 landscape (portrait would take 4)",
+    layout: "2 rows by 2 columns, with 1 left blank",
   })
+
+  expect pattern.names() == "R1C1.plt R1C2.plt R2C1.plt map.plt map.svg map.txt"
+  expect pattern.file("R1C1.plt").contains("SP1;\nPU0,7200;\nPD0,0;\nPD10680,0;\nPU;\n")
+  expect pattern.file("R1C2.plt").contains("SP1;\nPU0,0;\nPD6120,0;\nPU;\n")
+  expect pattern.file("R2C1.plt").contains("SP1;\nPU0,5600;\nPD0,0;\nPU;\n")
+  expect pattern.file("map.plt").starts_with("IN;") and pattern.file("map.svg").starts_with("<svg")
 }
 
 test "map.txt says to cut off any margin, and to pin the marks together" with scenarios {
-  with_tool(() => {
-    (option, cutting) = each(
-      ("", "Cut the 15 mm margin off each edge that will lie over another sheet.\n"),
-      (
-        "--margin 0.5in",
-        "Cut the 12.7 mm margin off each edge that will lie over another sheet.\n",
-      ),
-      ("--margin 0mm", ""),
-    )
+  (option, cutting) = each(
+    ("", "Cut the 15 mm margin off each edge that will lie over another sheet.\n"),
+    ("--margin 0.5in", "Cut the 12.7 mm margin off each edge that will lie over another sheet.\n"),
+    ("--margin 0mm", ""),
+  )
 
-    expect run_command("l.plt --width 40cm -o job {option} {each("", "--join all")}").exit_code == 0
-    paragraphs = saved("job/map.txt").split_text("\n\n").map(paragraph => copy paragraph)
-    expect paragraphs[1].starts_with("R1C1 is at the bottom left.")
-    expect paragraphs[2] == "{cutting}Push a pin through the centers of matching marks."
-    expect paragraphs[3].starts_with("Every position is from")
-  })
+  pattern = pattern_from("l.plt --width 40cm -o job {option} {each("", "--join all")}")
+  paragraphs = pattern.file("map.txt").split_text("\n\n").map(paragraph => copy paragraph)
+  expect paragraphs[1].starts_with("R1C1 is at the bottom left.")
+  expect paragraphs[2] == "{cutting}Push a pin through the centers of matching marks."
+  expect paragraphs[3].starts_with("Every position is from")
 }
 
 test "a point that's given twice doesn't add a sheet, or turn the paper" with scenarios {
-  with_tool(() => {
-    plot = "PU13,5;PD-19,20,-3,-15;{each("", "PD-3,-15;")}PU;"
-    summary = run_command("- --width 640mm -o job", input: plot).stdout
-    expect summary.lines()[2] == "Sheets:     8 portrait (landscape would take 9)"
-  })
+  plot = "PU13,5;PD-19,20,-3,-15;{each("", "PD-3,-15;")}PU;"
+  expect pattern_from("- --width 640mm -o job", plot).printed.lines()[2]
+    == "Sheets:     8 portrait (landscape would take 9)"
 }
 
 test "unless it's asked to, a job never needs a second pen" with scenarios {
-  with_tool(() => {
-    expect run_command("l.plt --width 40cm -o job").exit_code == 0
-    plot = saved(each("job/R1C1.plt", "job/map.plt"))
-    expect plot.lines().filter(line => line.starts_with("SP")) == ["SP1;", "SP1;", "SP0;"]
-  })
+  pattern = pattern_from("l.plt --width 40cm -o job")
+  expect pens_in(pattern.file(each("R1C1.plt", "map.plt"))) == "SP1;SP1;SP0;"
 }
 
 test "each kind of mistake has its message and exit code" with scenarios {
@@ -178,20 +165,16 @@ test "inch marks in comments don't swallow the stroke between them" with scenari
   })
 }
 
-const summary_of_both_strokes = """
-  Wall:       1000 x 166.675 mm
-  Lettering:  1000 x 166.675 mm
-  Sheets:     4 landscape (portrait would take 6)
-  Layout:     1 row by 4 columns, with 0 left blank
-
-  """
+const summary_of_both_strokes = Summary {
+  wall: "1000 x 166.675 mm",
+  lettering: "1000 x 166.675 mm",
+  sheets: "4 landscape (portrait would take 6)",
+  layout: "1 row by 4 columns, with 0 left blank",
+}
 
 test "an inch mark that's written twice is passed over with its comment" with scenarios {
-  with_tool(() => {
-    plot = `BP1"a",5;CO "12""";PU0,0;PD1000,500;CO "6""" 5;PU2000,0;PD3000,500;`
-    expect run_command("- --width 1m --margin 12.5mm -o job", input: plot)
-      == CommandResult { stdout: summary_of_both_strokes }
-  })
+  plot = `BP1"a",5;CO "12""";PU0,0;PD1000,500;CO "6""" 5;PU2000,0;PD3000,500;`
+  pattern_from("- --width 1m --margin 12.5mm -o job", plot).expect_summary(summary_of_both_strokes)
 }
 
 test "Ctrl-Z bytes in place of a PU don't join two strokes" with scenarios {
@@ -212,227 +195,173 @@ test "a line end after Ctrl-Z doesn't make a cut number look whole" with scenari
 }
 
 test "Ctrl-Z and zero bytes may pad a whole plot together" with scenarios {
-  with_tool(() => {
-    plot = "PU0,0;PD1000,0;PU;PA2000,500;PD3000,500\r\n\u{1a}\u{0}\u{1a}\n"
-    expect run_command("- --width 1m -o job", input: plot)
-      == CommandResult { stdout: summary_of_both_strokes }
-  })
+  plot = "PU0,0;PD1000,0;PU;PA2000,500;PD3000,500\r\n\u{1a}\u{0}\u{1a}\n"
+  pattern_from("- --width 1m -o job", plot).expect_summary(summary_of_both_strokes)
 }
 
 test "a line end will do for a plot's last semicolon" with scenarios {
-  with_tool(() => {
-    summary = """
-      Wall:       1000 x 250 mm
-      Lettering:  1000 x 250 mm
-      Sheets:     5 landscape (portrait would take 7)
-      Layout:     2 rows by 4 columns, with 3 left blank
-
-      """
-    expect run_command("- --width 1m -o job", input: "IN;PU0,0;PD4000,0,4000,1000\n")
-      == CommandResult { stdout: summary }
+  pattern_from("- --width 1m -o job", "IN;PU0,0;PD4000,0,4000,1000\n").expect_summary(Summary {
+    wall: "1000 x 250 mm",
+    lettering: "1000 x 250 mm",
+    sheets: "5 landscape (portrait would take 7)",
+    layout: "2 rows by 4 columns, with 3 left blank",
   })
 }
 
 test "a drawing is solid if its pen is lifted or put away while lines are dashed" with scenarios {
-  with_tool(() => {
-    plot = "IN;LT2,4;PU500,500;SP0;PD900,900;PU0,0;SP1;DF;PD2000,0,2000,1000;LT0;PU0,0;SP0"
-    summary = """
-      Wall:       800 x 400 mm
-      Lettering:  800 x 400 mm
-      Sheets:     6 landscape (portrait would take 6)
-      Layout:     3 rows by 4 columns, with 6 left blank
-
-      """
-    expect run_command("- --width 800mm -o job", input: plot) == CommandResult { stdout: summary }
+  plot = "IN;LT2,4;PU500,500;SP0;PD900,900;PU0,0;SP1;DF;PD2000,0,2000,1000;LT0;PU0,0;SP0"
+  pattern_from("- --width 800mm -o job", plot).expect_summary(Summary {
+    wall: "800 x 400 mm",
+    lettering: "800 x 400 mm",
+    sheets: "6 landscape (portrait would take 6)",
+    layout: "3 rows by 4 columns, with 6 left blank",
   })
 }
 
 test "an export with a title, harmless set-up and a comment is plotted" with scenarios {
-  with_tool(() => {
-    plot = `BP1,"Chop ""PD9,9;"" bar",5,1;WU0;NP8;LA1,4,2,4;PC1,255,0,0;QL50;MT1;TR0;SP1;`
-      + "PU0,0;PD3000,0;CO \"PU;\nPD9000,9000;\";PA3000,1000,0,1000,0,0;PU;SP0;EC;PG1;EC1;OE"
-    summary = """
-      Wall:       1500 x 600 mm
-      Lettering:  1500 x 500 mm
-      Sheets:     14 landscape (portrait would take 20)
-      Layout:     3 rows by 6 columns, with 4 left blank
-
-      """
-    expect run_command("- --width 1500mm --height 600mm -o job", input: plot)
-      == CommandResult { stdout: summary }
+  plot = `BP1,"Chop ""PD9,9;"" bar",5,1;WU0;NP8;LA1,4,2,4;PC1,255,0,0;QL50;MT1;TR0;SP1;`
+    + "PU0,0;PD3000,0;CO \"PU;\nPD9000,9000;\";PA3000,1000,0,1000,0,0;PU;SP0;EC;PG1;EC1;OE"
+  pattern_from("- --width 1500mm --height 600mm -o job", plot).expect_summary(Summary {
+    wall: "1500 x 600 mm",
+    lettering: "1500 x 500 mm",
+    sheets: "14 landscape (portrait would take 20)",
+    layout: "3 rows by 6 columns, with 4 left blank",
   })
 }
 
 test "a count of over a thousand columns has no comma" with scenarios {
-  with_tool(() => {
-    summary = """
-      Wall:       300000 x 250 mm
-      Lettering:  300000 x 250 mm
-      Sheets:     2 portrait (landscape would take 4)
-      Layout:     1 row by 1875 columns, with 1873 left blank
-
-      """
-    expect run_command("- --width 300m -o job", input: "PU0,0;PD0,250;PU300000,0;PD300000,250;")
-      == CommandResult { stdout: summary }
-    expect saved("job/map.txt").starts_with(summary)
+  pattern = pattern_from("- --width 300m -o job", "PU0,0;PD0,250;PU300000,0;PD300000,250;")
+  pattern.expect_summary(Summary {
+    wall: "300000 x 250 mm",
+    lettering: "300000 x 250 mm",
+    sheets: "2 portrait (landscape would take 4)",
+    layout: "1 row by 1875 columns, with 1873 left blank",
   })
+
+  expect pattern.file("map.txt").starts_with(pattern.printed)
 }
 
 const far_apart_strokes = "IN;PU0,0;PD100,0;PU600,300;PD700,300;"
 const chop_bar: Str = embed "../examples/chop-bar.plt"
 
 test "a gap that needs as many links as --join allows is filled" with scenarios {
-  with_tool(() => {
-    summary = """
-      Wall:       700 x 300 mm
-      Lettering:  700 x 300 mm
-      Sheets:     2 landscape (portrait would take 3)
-      Layout:     2 rows by 3 columns, with 2 left blank
-      Hanging:    4 in all (2 to link, 1 to measure)
-
-      """
-    expect run_command("- --width 700mm --join 2 -o job", input: far_apart_strokes)
-      == CommandResult { stdout: summary }
-    expect saved("job/map.txt").starts_with(summary)
-    expect saved("job/hang.txt") == """
-      1. R1C1: measure 10 and 257 mm across, 10 mm up
-      2. R1C2 (link): right of R1C1
-      3. R1C3 (link): right of R1C2
-      4. R2C3: above R1C3
-
-      """
+  pattern = pattern_from("- --width 700mm --join 2 -o job", far_apart_strokes)
+  pattern.expect_summary(Summary {
+    wall: "700 x 300 mm",
+    lettering: "700 x 300 mm",
+    sheets: "2 landscape (portrait would take 3)",
+    layout: "2 rows by 3 columns, with 2 left blank",
+    hanging: "4 in all (2 to link, 1 to measure)",
   })
+
+  expect pattern.file("map.txt").starts_with(pattern.printed)
+  expect pattern.file("hang.txt") == """
+    1. R1C1: measure 10 and 257 mm across, 10 mm up
+    2. R1C2 (link): right of R1C1
+    3. R1C3 (link): right of R1C2
+    4. R2C3: above R1C3
+
+    """
 }
 
 test "a gap that needs one link too many is left to be measured" with scenarios {
-  with_tool(() => {
-    summary = """
-      Wall:       700 x 300 mm
-      Lettering:  700 x 300 mm
-      Sheets:     2 landscape (portrait would take 3)
-      Layout:     2 rows by 3 columns, with 4 left blank
-      Hanging:    2 in all (0 to link, 2 to measure)
-
-      """
-    expect run_command("- --width 700mm --join 1 -o job", input: far_apart_strokes)
-      == CommandResult { stdout: summary }
-    expect read_file("job/R1C2.plt") is none and read_file("job/R1C3.plt") is none
-    expect saved("job/hang.txt").lines()[1]
-      == "2. R2C3: measure 504 mm across, 170 mm up, and level it"
+  pattern = pattern_from("- --width 700mm --join 1 -o job", far_apart_strokes)
+  pattern.expect_summary(Summary {
+    wall: "700 x 300 mm",
+    lettering: "700 x 300 mm",
+    sheets: "2 landscape (portrait would take 3)",
+    layout: "2 rows by 3 columns, with 4 left blank",
+    hanging: "2 in all (0 to link, 2 to measure)",
   })
+
+  expect pattern.names() == "R1C1.plt R2C3.plt hang.txt map.plt map.svg map.txt"
+  expect pattern.file("hang.txt").lines()[1]
+    == "2. R2C3: measure 504 mm across, 170 mm up, and level it"
 }
 
 test "a sheet whose right marks are past the wall is measured by its left one" with scenarios {
-  with_tool(() => {
-    plot = "PU0,0;PD1000,0,1000,500;PU4000,0;PD;"
-    summary = """
-      Wall:       3000 x 1000 mm
-      Lettering:  3000 x 375 mm
-      Sheets:     7 portrait (landscape would take 9)
-      Layout:     2 rows by 19 columns, with 31 left blank
-      Hanging:    7 in all (0 to link, 2 to measure)
-
-      """
-    expect run_command("- --width 3m --height 1m --join 0 -o job", input: plot)
-      == CommandResult { stdout: summary }
-    expect saved("job/hang.txt").lines()[6]
-      == "7. R1C19: measure 2890 mm across, 322.5 mm up, and level it"
+  plot = "PU0,0;PD1000,0,1000,500;PU4000,0;PD;"
+  pattern = pattern_from("- --width 3m --height 1m --join 0 -o job", plot)
+  pattern.expect_summary(Summary {
+    wall: "3000 x 1000 mm",
+    lettering: "3000 x 375 mm",
+    sheets: "7 portrait (landscape would take 9)",
+    layout: "2 rows by 19 columns, with 31 left blank",
+    hanging: "7 in all (0 to link, 2 to measure)",
   })
+
+  expect pattern.file("hang.txt").lines()[6]
+    == "7. R1C19: measure 2890 mm across, 322.5 mm up, and level it"
 }
 
 test "a mark that's exactly on the wall's right edge is measured" with scenarios {
-  with_tool(() => {
-    summary = """
-      Wall:       310 x 50 mm
-      Lettering:  310 x 50 mm
-      Sheets:     2 landscape (portrait would take 2)
-      Layout:     1 row by 3 columns, with 1 left blank
-      Hanging:    2 in all (0 to link, 2 to measure)
-
-      """
-    command = "- --width 310mm --paper 120x120mm --margin 0mm --join 0 -o job"
-    expect run_command(command, input: "PU0,0;PD50,50;PU260,0;PD310,50;")
-      == CommandResult { stdout: summary }
-    expect saved("job/hang.txt").lines()[1] == "2. R1C3: measure 210 and 310 mm across, 10 mm up"
+  command = "- --width 310mm --paper 120x120mm --margin 0mm --join 0 -o job"
+  pattern = pattern_from(command, "PU0,0;PD50,50;PU260,0;PD310,50;")
+  pattern.expect_summary(Summary {
+    wall: "310 x 50 mm",
+    lettering: "310 x 50 mm",
+    sheets: "2 landscape (portrait would take 2)",
+    layout: "1 row by 3 columns, with 1 left blank",
+    hanging: "2 in all (0 to link, 2 to measure)",
   })
+
+  expect pattern.file("hang.txt").lines()[1] == "2. R1C3: measure 210 and 310 mm across, 10 mm up"
 }
 
 test "sheets that meet only at a corner aren't joined without a link" with scenarios {
-  with_tool(() => {
-    plot = "IN;PU0,0;PD50,50;PU150,150;PD200,200;"
-    summary = """
-      Wall:       200 x 400 mm
-      Lettering:  200 x 200 mm
-      Sheets:     2 landscape (portrait would take 2)
-      Layout:     2 rows by 2 columns, with 2 left blank
-      Hanging:    2 in all (0 to link, 2 to measure)
-
-      """
-    command = "- --width 200mm --height 400mm --paper 120x120mm --margin 0mm --join 0 -o job"
-    expect run_command(command, input: plot) == CommandResult { stdout: summary }
+  plot = "IN;PU0,0;PD50,50;PU150,150;PD200,200;"
+  command = "- --width 200mm --height 400mm --paper 120x120mm --margin 0mm --join 0 -o job"
+  pattern_from(command, plot).expect_summary(Summary {
+    wall: "200 x 400 mm",
+    lettering: "200 x 200 mm",
+    sheets: "2 landscape (portrait would take 2)",
+    layout: "2 rows by 2 columns, with 2 left blank",
+    hanging: "2 in all (0 to link, 2 to measure)",
   })
 }
 
 test "links don't turn the paper, even if the other way would take fewer in all" with scenarios {
-  with_tool(() => {
-    plot = "IN;PU0,0;PD0,250;PU2000,0;PD2000,250;"
-    summary = """
-      Wall:       2000 x 250 mm
-      Lettering:  2000 x 250 mm
-      Sheets:     2 portrait (landscape would take 4)
-      Layout:     1 row by 13 columns, with 0 left blank
-      Hanging:    13 in all (11 to link, 1 to measure)
-
-      """
-    expect run_command("- --width 2000mm --join all -o job", input: plot)
-      == CommandResult { stdout: summary }
+  plot = "IN;PU0,0;PD0,250;PU2000,0;PD2000,250;"
+  pattern_from("- --width 2000mm --join all -o job", plot).expect_summary(Summary {
+    wall: "2000 x 250 mm",
+    lettering: "2000 x 250 mm",
+    sheets: "2 portrait (landscape would take 4)",
+    layout: "1 row by 13 columns, with 0 left blank",
+    hanging: "13 in all (11 to link, 1 to measure)",
   })
 }
 
 test "a link may be the nearest hung sheet" with scenarios {
-  with_tool(() => {
-    plot = "IN;PU0,0;PD50,50;PU650,50;PD660,50;PU350,450;PD350,460;"
-    summary = """
-      Wall:       660 x 460 mm
-      Lettering:  660 x 460 mm
-      Sheets:     3 landscape (portrait would take 3)
-      Layout:     5 rows by 7 columns, with 24 left blank
-      Hanging:    11 in all (8 to link, 1 to measure)
-
-      """
-    command = "- --width 660mm --paper 120x120mm --margin 0mm --join all -o job"
-    expect run_command(command, input: plot) == CommandResult { stdout: summary }
+  plot = "IN;PU0,0;PD50,50;PU650,50;PD660,50;PU350,450;PD350,460;"
+  command = "- --width 660mm --paper 120x120mm --margin 0mm --join all -o job"
+  pattern_from(command, plot).expect_summary(Summary {
+    wall: "660 x 460 mm",
+    lettering: "660 x 460 mm",
+    sheets: "3 landscape (portrait would take 3)",
+    layout: "5 rows by 7 columns, with 24 left blank",
+    hanging: "11 in all (8 to link, 1 to measure)",
   })
 }
 
 test "links that are hung bring a far sheet within the limit" with scenarios {
-  with_tool(() => {
-    plot = "IN;PU0,0;PD50,50;PU250,250;PD260,260;PU650,50;PD660,50;"
-    summary = """
-      Wall:       660 x 260 mm
-      Lettering:  660 x 260 mm
-      Sheets:     3 landscape (portrait would take 3)
-      Layout:     3 rows by 7 columns, with 12 left blank
-      Hanging:    9 in all (6 to link, 1 to measure)
-
-      """
-    command = "- --width 660mm --paper 120x120mm --margin 0mm --join 3 -o job"
-    expect run_command(command, input: plot) == CommandResult { stdout: summary }
+  plot = "IN;PU0,0;PD50,50;PU250,250;PD260,260;PU650,50;PD660,50;"
+  command = "- --width 660mm --paper 120x120mm --margin 0mm --join 3 -o job"
+  pattern_from(command, plot).expect_summary(Summary {
+    wall: "660 x 260 mm",
+    lettering: "660 x 260 mm",
+    sheets: "3 landscape (portrait would take 3)",
+    layout: "3 rows by 7 columns, with 12 left blank",
+    hanging: "9 in all (6 to link, 1 to measure)",
   })
 }
 
 test "the example at 12 m is joined but for the gap between its words" with scenarios {
-  with_tool(() => {
-    summary = """
-      Wall:       12000 x 2051.3 mm
-      Lettering:  12000 x 2051.275 mm
-      Sheets:     334 portrait (landscape would take 364)
-      Layout:     9 rows by 75 columns, with 335 left blank
-      Hanging:    340 in all (6 to link, 2 to measure)
-
-      """
-    expect run_command("- --width 12000mm --join 2 -o job", input: chop_bar)
-      == CommandResult { stdout: summary }
+  pattern_from("- --width 12000mm --join 2 -o job", chop_bar).expect_summary(Summary {
+    wall: "12000 x 2051.3 mm",
+    lettering: "12000 x 2051.275 mm",
+    sheets: "334 portrait (landscape would take 364)",
+    layout: "9 rows by 75 columns, with 335 left blank",
+    hanging: "340 in all (6 to link, 2 to measure)",
   })
 }
 
@@ -447,89 +376,77 @@ test "a --join that isn't a whole number up to 1000, or all, saves nothing" with
 }
 
 test "the example is set above a shop's door" with scenarios {
-  with_tool(() => {
-    summary = """
-      Wall:       4000 x 3000 mm
-      Lettering:  4000 x 683.75 mm, 2100 mm up
-      Sheets:     67 portrait (landscape would take 74)
-      Layout:     3 rows by 25 columns, with 8 left blank
-
-      """
-    expect run_command("- --width 4m --height 3m --bottom 2.1m -o job", input: chop_bar)
-      == CommandResult { stdout: summary }
-    expect saved("job/map.txt").starts_with(summary)
+  pattern = pattern_from("- --width 4m --height 3m --bottom 2.1m -o job", chop_bar)
+  pattern.expect_summary(Summary {
+    wall: "4000 x 3000 mm",
+    lettering: "4000 x 683.75 mm, 2100 mm up",
+    sheets: "67 portrait (landscape would take 74)",
+    layout: "3 rows by 25 columns, with 8 left blank",
   })
+
+  expect pattern.file("map.txt").starts_with(pattern.printed)
+}
+
+const on_tall_wall = "- -o job --width 700mm --height 2m"
+
+fn pattern_on_tall_wall(options: Str) -> Pattern {
+  pattern_from("{on_tall_wall} {options}", far_apart_strokes)
 }
 
 fn run_on_tall_wall(options: Str) -> CommandResult {
-  run_command("- -o job --width 700mm --height 2m {options}", input: far_apart_strokes)
+  run_command("{on_tall_wall} {options}", input: far_apart_strokes)
 }
 
 test "hang.txt measures to where --bottom has moved the sheets" with scenarios {
-  with_tool(() => {
-    summary = """
-      Wall:       700 x 2000 mm
-      Lettering:  700 x 300 mm, 1500 mm up
-      Sheets:     2 landscape (portrait would take 3)
-      Layout:     2 rows by 3 columns, with 4 left blank
-      Hanging:    2 in all (0 to link, 2 to measure)
-
-      """
-    expect run_on_tall_wall("--bottom 150cm --join 1") == CommandResult { stdout: summary }
-    expect saved("job/hang.txt") == """
-      1. R1C1: measure 10 and 257 mm across, 1510 mm up
-      2. R2C3: measure 504 mm across, 1670 mm up, and level it
-
-      """
+  pattern = pattern_on_tall_wall("--bottom 150cm --join 1")
+  pattern.expect_summary(Summary {
+    wall: "700 x 2000 mm",
+    lettering: "700 x 300 mm, 1500 mm up",
+    sheets: "2 landscape (portrait would take 3)",
+    layout: "2 rows by 3 columns, with 4 left blank",
+    hanging: "2 in all (0 to link, 2 to measure)",
   })
+
+  expect pattern.file("hang.txt") == """
+    1. R1C1: measure 10 and 257 mm across, 1510 mm up
+    2. R2C3: measure 504 mm across, 1670 mm up, and level it
+
+    """
 }
 
 test "the summary has a height only with --bottom, which is rounded and may be 0" with scenarios {
-  with_tool(() => {
-    (option, ending) = each(
-      ("", ""),
-      ("--bottom 0mm", ", 0 mm up"),
-      ("--bottom 0.0125mm", ", 0.025 mm up"),
-      ("--bottom 1700.012mm", ", 1700 mm up"),
-    )
+  (option, ending) = each(
+    ("", ""),
+    ("--bottom 0mm", ", 0 mm up"),
+    ("--bottom 0.0125mm", ", 0.025 mm up"),
+    ("--bottom 1700.012mm", ", 1700 mm up"),
+  )
 
-    summary = """
-      Wall:       700 x 2000 mm
-      Lettering:  700 x 300 mm{ending}
-      Sheets:     2 landscape (portrait would take 3)
-      Layout:     2 rows by 3 columns, with 4 left blank
-
-      """
-    expect run_on_tall_wall(option) == CommandResult { stdout: summary }
+  pattern_on_tall_wall(option).expect_summary(Summary {
+    wall: "700 x 2000 mm",
+    lettering: "700 x 300 mm{ending}",
+    sheets: "2 landscape (portrait would take 3)",
+    layout: "2 rows by 3 columns, with 4 left blank",
   })
 }
 
 test "a --bottom that centers the lettering is in the summary too" with scenarios {
-  with_tool(() => {
-    summary = """
-      Wall:       700 x 2000 mm
-      Lettering:  700 x 300 mm, 850 mm up
-      Sheets:     2 landscape (portrait would take 3)
-      Layout:     2 rows by 3 columns, with 2 left blank
-      Hanging:    4 in all (2 to link, 1 to measure)
-
-      """
-    expect run_on_tall_wall("--bottom 850mm --join all") == CommandResult { stdout: summary }
+  pattern_on_tall_wall("--bottom 850mm --join all").expect_summary(Summary {
+    wall: "700 x 2000 mm",
+    lettering: "700 x 300 mm, 850 mm up",
+    sheets: "2 landscape (portrait would take 3)",
+    layout: "2 rows by 3 columns, with 2 left blank",
+    hanging: "4 in all (2 to link, 1 to measure)",
   })
 }
 
 test "--bottom is the height of the ink, and not of a move with the pen lifted" with scenarios {
-  with_tool(() => {
-    plot = "IN;PU0,-900;PU-100,100;PD-100,-100,300,-100;PU0,700;"
-    summary = """
-      Wall:       400 x 3048 mm
-      Lettering:  400 x 200 mm, 2133.6 mm up
-      Sheets:     3 landscape (portrait would take 3)
-      Layout:     2 rows by 2 columns, with 1 left blank
-
-      """
-    expect run_command("- --width 400mm --height 10ft --bottom 7ft -o job", input: plot)
-      == CommandResult { stdout: summary }
+  plot = "IN;PU0,-900;PU-100,100;PD-100,-100,300,-100;PU0,700;"
+  pattern_from("- --width 400mm --height 10ft --bottom 7ft -o job", plot).expect_summary(Summary {
+    wall: "400 x 3048 mm",
+    lettering: "400 x 200 mm, 2133.6 mm up",
+    sheets: "3 landscape (portrait would take 3)",
+    layout: "2 rows by 2 columns, with 1 left blank",
   })
 }
 
