@@ -1,19 +1,23 @@
 // These tests run the real main on a simulated machine.
 import server/scenarios {
-  CommandResult, check_all_or_nothing, check_concurrent, main_host, read_file, run_command,
-  write_file,
+  CommandResult, check_all_or_nothing, check_concurrent, main_host, run_command, write_file,
 }
 
 const letter_l = "IN;SP1;PU0,300;PD0,0;PR400,0;PU;"
 const arc = "IN;PU0,0;PD100,0;\nAA100,50,180;\n"
 
+// Plays the scene on a new machine, which has three plot files.
 fn with_tool(scene: fn()) {
   scenarios.run(main, autostart: false, files: [("l.plt", letter_l), ("sign.plt", arc)], () => {
-    // The fake disk would make this folder only once it's used, which would look like a save.
-    main_host().edit_disk(disk => { disk.folders["signs"] = true })
-    write_file("signs/l.plt", "{letter_l}\n")
+    write_in_folder("signs", "l.plt", "{letter_l}\n")
     scene()
   })
+}
+
+// The fake disk would make the folder only once it's used, which would look like a save.
+fn write_in_folder(folder: Str, name: Str, contents: Str) {
+  main_host().edit_disk(disk => { disk.folders[folder] = true })
+  write_file("{folder}/{name}", contents)
 }
 
 data Contents { folders: List<Text>, files: Map<Text, List<u8>> }
@@ -77,7 +81,13 @@ fn refused(exit_code: Int, message: Str) -> CommandResult {
   CommandResult { exit_code, stderr: "signtile: {message}\n" }
 }
 
-fn saved(path: Str) -> Text { read_file(path) else panic("the file was saved") }
+fn is_about_option(refusal: CommandResult, option: Str) -> Bool {
+  refusal.exit_code == 2 and refusal.stderr.lines()[0].contains(option)
+}
+
+fn asks_for_new_folder(refusal: CommandResult) -> Bool {
+  refusal.exit_code == 3 and refusal.stderr.ends_with("give --out a new or empty folder\n")
+}
 
 test "a letter is enlarged onto three sheets, and the blank one isn't written" with scenarios {
   pattern = pattern_from("{each("l.plt", "-")} --width 40cm -o job", letter_l)
@@ -120,49 +130,50 @@ test "unless it's asked to, a job never needs a second pen" with scenarios {
   expect pens_in(pattern.file(each("R1C1.plt", "map.plt"))) == "SP1;SP1;SP0;"
 }
 
-test "each kind of mistake has its message and exit code" with scenarios {
-  with_tool(() => {
-    expect run_command("- --width 1m -o job", input: "PD1,1;\nPD5;")
-      == refused(1, "-:2:1: PD has an x with no y")
-    expect run_command("- --width 1m -o job", input: "PU5,5;")
-      == refused(1, "the plot draws nothing")
-    expect run_command("- --width 1m -o job", input: "PU5,5;PD;")
-      == refused(1, "the plot is a single dot, so it can't be enlarged")
-    expect run_command("x.plt --width 1m -o job") == refused(2, "\"x.plt\": no such file or folder")
-    expect run_command("l.plt -o job")
-      == refused(2, "give the wall's --width, its --height or both")
-    expect run_command("l.plt --width 4 -o job").exit_code == 2
-    expect run_command("l.plt --width 1m -o nowhere/job")
-      == refused(3, "can't create nowhere/job: no such file or folder")
-    expect read_file("job/R1C1.plt") is none
-  })
+test "a mistake in standard input is refused with its line and column" with scenarios {
+  expect refusal_of("- --width 1m -o job", "PD1,1;\nPD5;")
+    == refused(1, "-:2:1: PD has an x with no y")
+}
+
+test "a single dot is refused" with scenarios {
+  expect refusal_of("- --width 1m -o job", "PU5,5;PD;")
+    == refused(1, "the plot is a single dot, so it can't be enlarged")
+}
+
+test "a plot file that's missing is refused as a wrong option is" with scenarios {
+  expect refusal_of("x.plt --width 1m -o job") == refused(2, "\"x.plt\": no such file or folder")
+}
+
+test "a wall needs at least one side" with scenarios {
+  expect refusal_of("l.plt -o job") == refused(2, "give the wall's --width, its --height or both")
+}
+
+test "a side with no unit is refused" with scenarios {
+  expect is_about_option(refusal_of("l.plt --width 4 -o job"), "--width")
+}
+
+test "the folder that's to hold the pattern has to exist" with scenarios {
+  expect refusal_of("l.plt --width 1m -o nowhere/job")
+    == refused(3, "can't create nowhere/job: no such file or folder")
 }
 
 test "a plot that's cut off in a coordinate gives no pattern" with scenarios {
-  with_tool(() => {
-    plot = each("IN;PU0,0;PD4000,0,4000,10", "IN;PU0,0;PD4000,0,\n4000,10 \u{1a}")
-    expect run_command("- --width 1m -o job", input: plot)
-      == refused(1, "-:1:10: the file looks cut off: if it's whole, add a semicolon to end this PD")
-    expect read_file("job/map.txt") is none
-  })
+  plot = each("IN;PU0,0;PD4000,0,4000,10", "IN;PU0,0;PD4000,0,\n4000,10 \u{1a}")
+  expect refusal_of("- --width 1m -o job", plot)
+    == refused(1, "-:1:10: the file looks cut off: if it's whole, add a semicolon to end this PD")
 }
 
 test "a plot that's cut off in a comment gives no pattern" with scenarios {
-  with_tool(() => {
-    plot = "IN;PU0,0;PD100,100;CO\"the border;PU0,100;PD100,0;\n"
-    expect run_command("- --width 1m -o job", input: plot)
-      == refused(1, "-:1:20: the file looks cut off: CO's text is never closed")
-  })
+  plot = "IN;PU0,0;PD100,100;CO\"the border;PU0,100;PD100,0;\n"
+  expect refusal_of("- --width 1m -o job", plot)
+    == refused(1, "-:1:20: the file looks cut off: CO's text is never closed")
 }
 
 test "inch marks in comments don't swallow the stroke between them" with scenarios {
-  with_tool(() => {
-    plot = `CO "12"";PU0,0;PD1000,500;CO "6"";PU2000,0;PD3000,500;`
-    advice = "a quote inside a text has to be written twice"
-    expect run_command("- --width 1m -o job", input: plot)
-      == refused(1, "-:1:31: this comes straight after a closing quote: {advice}")
-    expect read_file("job/map.txt") is none
-  })
+  plot = `CO "12"";PU0,0;PD1000,500;CO "6"";PU2000,0;PD3000,500;`
+  advice = "a quote inside a text has to be written twice"
+  expect refusal_of("- --width 1m -o job", plot)
+    == refused(1, "-:1:31: this comes straight after a closing quote: {advice}")
 }
 
 const summary_of_both_strokes = Summary {
@@ -178,20 +189,14 @@ test "an inch mark that's written twice is passed over with its comment" with sc
 }
 
 test "Ctrl-Z bytes in place of a PU don't join two strokes" with scenarios {
-  with_tool(() => {
-    plot = "PU0,0;PD1000,0;\u{1a}\u{1a}\u{1a}PA2000,500;PD3000,500;"
-    expect run_command("- --width 1m -o job", input: plot)
-      == refused(1, "-:1:16: the file is damaged: it has Ctrl-Z bytes before its end")
-    expect read_file("job/map.txt") is none
-  })
+  plot = "PU0,0;PD1000,0;\u{1a}\u{1a}\u{1a}PA2000,500;PD3000,500;"
+  expect refusal_of("- --width 1m -o job", plot)
+    == refused(1, "-:1:16: the file is damaged: it has Ctrl-Z bytes before its end")
 }
 
 test "a line end after Ctrl-Z doesn't make a cut number look whole" with scenarios {
-  with_tool(() => {
-    expect run_command("- --width 1m -o job", input: "IN;PU0,0;PD4000,0,4000,10\u{1a}\u{1a}\n")
-      == refused(1, "-:1:10: the file looks cut off: if it's whole, add a semicolon to end this PD")
-    expect read_file("job/map.txt") is none
-  })
+  expect refusal_of("- --width 1m -o job", "IN;PU0,0;PD4000,0,4000,10\u{1a}\u{1a}\n")
+    == refused(1, "-:1:10: the file looks cut off: if it's whole, add a semicolon to end this PD")
 }
 
 test "Ctrl-Z and zero bytes may pad a whole plot together" with scenarios {
@@ -365,14 +370,9 @@ test "the example at 12 m is joined but for the gap between its words" with scen
   })
 }
 
-test "a --join that isn't a whole number up to 1000, or all, saves nothing" with scenarios {
-  with_tool(() => {
-    limit = each("1.5", "1001", "-1", "none", "")
-    result = run_command("- --width 700mm -o job --join {limit}", input: far_apart_strokes)
-    expect result.exit_code == 2 and result.stdout == ""
-    expect result.stderr.lines()[0].contains("--join")
-    expect read_file("job/map.txt") is none
-  })
+test "a --join that isn't a whole number up to 1000, or all, is refused" with scenarios {
+  command = "- --width 700mm -o job --join {each("1.5", "1001", "-1", "none", "")}"
+  expect is_about_option(refusal_of(command, far_apart_strokes), "--join")
 }
 
 test "the example is set above a shop's door" with scenarios {
@@ -391,10 +391,6 @@ const on_tall_wall = "- -o job --width 700mm --height 2m"
 
 fn pattern_on_tall_wall(options: Str) -> Pattern {
   pattern_from("{on_tall_wall} {options}", far_apart_strokes)
-}
-
-fn run_on_tall_wall(options: Str) -> CommandResult {
-  run_command("{on_tall_wall} {options}", input: far_apart_strokes)
 }
 
 test "hang.txt measures to where --bottom has moved the sheets" with scenarios {
@@ -451,37 +447,26 @@ test "--bottom is the height of the ink, and not of a move with the pen lifted" 
 }
 
 test "--bottom needs both sides of the wall, whatever the plot holds" with scenarios {
-  with_tool(() => {
-    side = each("--width 700mm", "--height 2m", "")
-    expect run_command("- -o job --bottom 0mm {side}", input: each(far_apart_strokes, "", "CI50;"))
-      == refused(2, "--bottom needs both --width and --height (see --help)")
-    expect read_file("job/map.txt") is none
-  })
+  side = each("--width 700mm", "--height 2m", "")
+  expect refusal_of("- -o job --bottom 0mm {side}", each(far_apart_strokes, "", "CI50;"))
+    == refused(2, "--bottom needs both --width and --height (see --help)")
 }
 
-test "a --bottom that isn't a length saves nothing" with scenarios {
-  with_tool(() => {
-    result = run_on_tall_wall("--bottom {each("150", "0", "-1mm", "mm", "27000m", "")}")
-    expect result.exit_code == 2 and result.stdout == ""
-    expect result.stderr.lines()[0].contains("--bottom")
-    expect read_file("job/map.txt") is none
-  })
+test "a --bottom that isn't a length is refused" with scenarios {
+  command = "{on_tall_wall} --bottom {each("150", "0", "-1mm", "mm", "27000m", "")}"
+  expect is_about_option(refusal_of(command, far_apart_strokes), "--bottom")
 }
 
-test "a --bottom that would put lettering above the wall saves nothing" with scenarios {
-  with_tool(() => {
-    expect run_on_tall_wall("--bottom {each("1700.025mm", "2m", "26843m")}")
-      == refused(2, "the lettering would pass the top of the wall: --bottom must be at most 1700mm")
-    expect read_file("job/map.txt") is none
-  })
+test "a --bottom that would put lettering above the wall is refused" with scenarios {
+  command = "{on_tall_wall} --bottom {each("1700.025mm", "2m", "26843m")}"
+  expect refusal_of(command, far_apart_strokes)
+    == refused(2, "the lettering would pass the top of the wall: --bottom must be at most 1700mm")
 }
 
 test "neither an earlier pattern nor the drawing is overwritten" with scenarios {
   with_tool(() => {
-    write_file("job/R1C1.plt", "an earlier job")
-    result = run_command("l.plt --width 40cm -o {each("job", "l.plt")}")
-    expect result.exit_code == 3 and result.stderr.ends_with("give --out a new or empty folder\n")
-    expect saved("job/R1C1.plt") == "an earlier job" and saved("l.plt") == letter_l
+    write_in_folder("job", "R1C1.plt", "an earlier job")
+    expect asks_for_new_folder(run_without_saving("l.plt --width 40cm -o {each("job", "l.plt")}"))
   })
 }
 
@@ -496,9 +481,9 @@ test "whatever fails, a joined pattern is whole too" with scenarios {
 }
 
 test "two jobs sent to one folder at once aren't mixed" with scenarios {
-  with_tool(() => check_concurrent("l.plt --width 40cm -o job", "l.plt --width 30cm -o job", busy: [
-    "busy",
-  ]))
+  with_tool(() => {
+    check_concurrent("l.plt --width 40cm -o job", "l.plt --width 30cm -o job", busy: ["busy"])
+  })
 }
 
 const letter_on_a3 = "signs/l.plt --height 60cm --paper A3 --mark-pen 2 -o job"
@@ -554,7 +539,7 @@ test "an arc is refused with its file, line and column" with scenarios {
 }
 
 test "a plot whose pen is never lowered is refused" with scenarios {
-  expect refusal_of("- --width 1m -o job", "IN;PU0,0,500,500;")
+  expect refusal_of("- --width 1m -o job", each("PU5,5;", "IN;PU0,0,500,500;"))
     == refused(1, "the plot draws nothing")
 }
 
@@ -566,7 +551,6 @@ test "the highest --bottom that fits depends on the lettering's height" with sce
 test "a second job leaves the first one's folder untouched" with scenarios {
   with_tool(() => {
     expect run_command(letter_on_a3).exit_code == 0
-    result = run_without_saving("signs/l.plt --width 2m -o job")
-    expect result.exit_code == 3 and result.stderr.ends_with("give --out a new or empty folder\n")
+    expect asks_for_new_folder(run_without_saving("signs/l.plt --width 2m -o job"))
   })
 }
