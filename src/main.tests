@@ -4,7 +4,12 @@ import server/scenarios {
 }
 
 const letter_l = "IN;SP1;PU0,300;PD0,0;PR400,0;PU;"
+const right_angle = "IN;PU0,0;PD1000,0,1000,400;"
+const far_apart_strokes = "IN;PU0,0;PD100,0;PU600,300;PD700,300;"
 const arc = "IN;PU0,0;PD100,0;\nAA100,50,180;\n"
+const chop_bar: Str = embed "../examples/chop-bar.plt"
+
+const letter_on_a3 = "signs/l.plt --height 60cm --paper A3 --mark-pen 2 -o job"
 
 // Plays the scene on a new machine, which has three plot files.
 fn with_tool(scene: fn()) {
@@ -49,20 +54,6 @@ fn pattern_from(command: Str, input: Str = "") -> Pattern {
   pattern
 }
 
-// Runs a command on a new machine. It has to print no summary, and leave the disk as it was.
-fn refusal_of(command: Str, input: Str = "") -> CommandResult {
-  var result = CommandResult {}
-  with_tool(() => { result = run_without_saving(command, input) })
-  result
-}
-
-fn run_without_saving(command: Str, input: Str = "") -> CommandResult {
-  before = disk_contents()
-  result = run_command(command, input)
-  expect result.stdout == "" and disk_contents() == before
-  result
-}
-
 // What a summary says after each of its headings.
 data Summary { wall: Str, lettering: Str, sheets: Str, layout: Str, hanging: Str? = none }
 
@@ -77,6 +68,28 @@ fn Pattern.expect_summary(self, summary: Summary) {
     """
 }
 
+// For two strokes that are 3000 by 500 units together, at --width 1m.
+const summary_of_both_strokes = Summary {
+  wall: "1000 x 166.675 mm",
+  lettering: "1000 x 166.675 mm",
+  sheets: "4 landscape (portrait would take 6)",
+  layout: "1 row by 4 columns, with 0 left blank",
+}
+
+// Runs a command on a new machine. It has to print no summary, and leave the disk as it was.
+fn refusal_of(command: Str, input: Str = "") -> CommandResult {
+  var result = CommandResult {}
+  with_tool(() => { result = run_without_saving(command, input) })
+  result
+}
+
+fn run_without_saving(command: Str, input: Str = "") -> CommandResult {
+  before = disk_contents()
+  result = run_command(command, input)
+  expect result.stdout == "" and disk_contents() == before
+  result
+}
+
 fn refused(exit_code: Int, message: Str) -> CommandResult {
   CommandResult { exit_code, stderr: "signtile: {message}\n" }
 }
@@ -85,9 +98,7 @@ fn is_about_option(refusal: CommandResult, option: Str) -> Bool {
   refusal.exit_code == 2 and refusal.stderr.lines()[0].contains(option)
 }
 
-fn asks_for_new_folder(refusal: CommandResult) -> Bool {
-  refusal.exit_code == 3 and refusal.stderr.ends_with("give --out a new or empty folder\n")
-}
+// --- Sheets, maps and the summary ---
 
 test "a letter is enlarged onto three sheets, and the blank one isn't written" with scenarios {
   pattern = pattern_from("{each("l.plt", "-")} --width 40cm -o job", letter_l)
@@ -125,24 +136,43 @@ test "a point that's given twice doesn't add a sheet, or turn the paper" with sc
     == "Sheets:     8 portrait (landscape would take 9)"
 }
 
+test "a count of over a thousand columns has no comma" with scenarios {
+  pattern = pattern_from("- --width 300m -o job", "PU0,0;PD0,250;PU300000,0;PD300000,250;")
+  pattern.expect_summary(Summary {
+    wall: "300000 x 250 mm",
+    lettering: "300000 x 250 mm",
+    sheets: "2 portrait (landscape would take 4)",
+    layout: "1 row by 1875 columns, with 1873 left blank",
+  })
+
+  expect pattern.file("map.txt").starts_with(pattern.printed)
+}
+
+// --- Pens ---
+
+fn pens_in(plot: Str) -> Text { plot.lines().filter(line => line.starts_with("SP")).join("") }
+
 test "unless it's asked to, a job never needs a second pen" with scenarios {
   pattern = pattern_from("l.plt --width 40cm -o job")
   expect pens_in(pattern.file(each("R1C1.plt", "map.plt"))) == "SP1;SP1;SP0;"
 }
 
-test "a mistake in standard input is refused with its line and column" with scenarios {
-  expect refusal_of("- --width 1m -o job", "PD1,1;\nPD5;")
-    == refused(1, "-:2:1: PD has an x with no y")
+test "a job may have its own paper, and a second pen for its marks" with scenarios {
+  pattern = pattern_from(letter_on_a3)
+  pattern.expect_summary(Summary {
+    wall: "800 x 600 mm",
+    lettering: "800 x 600 mm",
+    sheets: "5 landscape (portrait would take 5)",
+    layout: "3 rows by 3 columns, with 4 left blank",
+  })
+
+  expect pattern.names() == "R1C1.plt R1C2.plt R1C3.plt R2C1.plt R3C1.plt map.plt map.svg map.txt"
+  for name, plot in pattern.files {
+    if name.ends_with(".plt") { expect pens_in(plot) == "SP1;SP2;SP0;" }
+  }
 }
 
-test "a single dot is refused" with scenarios {
-  expect refusal_of("- --width 1m -o job", "PU5,5;PD;")
-    == refused(1, "the plot is a single dot, so it can't be enlarged")
-}
-
-test "a plot file that's missing is refused as a wrong option is" with scenarios {
-  expect refusal_of("x.plt --width 1m -o job") == refused(2, "\"x.plt\": no such file or folder")
-}
+// --- The wall and the overlap ---
 
 test "a wall needs at least one side" with scenarios {
   expect refusal_of("l.plt -o job") == refused(2, "give the wall's --width, its --height or both")
@@ -152,64 +182,30 @@ test "a side with no unit is refused" with scenarios {
   expect is_about_option(refusal_of("l.plt --width 4 -o job"), "--width")
 }
 
-test "the folder that's to hold the pattern has to exist" with scenarios {
-  expect refusal_of("l.plt --width 1m -o nowhere/job")
-    == refused(3, "can't create nowhere/job: no such file or folder")
+test "the overlap may be a third of the short side inside the margins" with scenarios {
+  pattern = pattern_from("- --width 1m --paper letter --overlap 61.95mm -o job", right_angle)
+  pattern.expect_summary(Summary {
+    wall: "1000 x 400 mm",
+    lettering: "1000 x 400 mm",
+    sheets: "8 landscape (portrait would take 9)",
+    layout: "3 rows by 6 columns, with 10 left blank",
+  })
 }
 
-test "a plot that's cut off in a coordinate gives no pattern" with scenarios {
-  plot = each("IN;PU0,0;PD4000,0,4000,10", "IN;PU0,0;PD4000,0,\n4000,10 \u{1a}")
-  expect refusal_of("- --width 1m -o job", plot)
-    == refused(1, "-:1:10: the file looks cut off: if it's whole, add a semicolon to end this PD")
+test "an overlap that's one unit over a third is refused" with scenarios {
+  expect refusal_of("- --width 1m --paper letter --overlap 61.975mm -o job", right_angle)
+    == refused(2, "--overlap must be at most a third of the short side, inside the margins")
 }
 
-test "a plot that's cut off in a comment gives no pattern" with scenarios {
-  plot = "IN;PU0,0;PD100,100;CO\"the border;PU0,100;PD100,0;\n"
-  expect refusal_of("- --width 1m -o job", plot)
-    == refused(1, "-:1:20: the file looks cut off: CO's text is never closed")
-}
+// --- What a plot draws ---
 
-test "inch marks in comments don't swallow the stroke between them" with scenarios {
-  plot = `CO "12"";PU0,0;PD1000,500;CO "6"";PU2000,0;PD3000,500;`
-  advice = "a quote inside a text has to be written twice"
-  expect refusal_of("- --width 1m -o job", plot)
-    == refused(1, "-:1:31: this comes straight after a closing quote: {advice}")
-}
-
-const summary_of_both_strokes = Summary {
-  wall: "1000 x 166.675 mm",
-  lettering: "1000 x 166.675 mm",
-  sheets: "4 landscape (portrait would take 6)",
-  layout: "1 row by 4 columns, with 0 left blank",
-}
-
-test "an inch mark that's written twice is passed over with its comment" with scenarios {
-  plot = `BP1"a",5;CO "12""";PU0,0;PD1000,500;CO "6""" 5;PU2000,0;PD3000,500;`
-  pattern_from("- --width 1m --margin 12.5mm -o job", plot).expect_summary(summary_of_both_strokes)
-}
-
-test "Ctrl-Z bytes in place of a PU don't join two strokes" with scenarios {
-  plot = "PU0,0;PD1000,0;\u{1a}\u{1a}\u{1a}PA2000,500;PD3000,500;"
-  expect refusal_of("- --width 1m -o job", plot)
-    == refused(1, "-:1:16: the file is damaged: it has Ctrl-Z bytes before its end")
-}
-
-test "a line end after Ctrl-Z doesn't make a cut number look whole" with scenarios {
-  expect refusal_of("- --width 1m -o job", "IN;PU0,0;PD4000,0,4000,10\u{1a}\u{1a}\n")
-    == refused(1, "-:1:10: the file looks cut off: if it's whole, add a semicolon to end this PD")
-}
-
-test "Ctrl-Z and zero bytes may pad a whole plot together" with scenarios {
-  plot = "PU0,0;PD1000,0;PU;PA2000,500;PD3000,500\r\n\u{1a}\u{0}\u{1a}\n"
-  pattern_from("- --width 1m -o job", plot).expect_summary(summary_of_both_strokes)
-}
-
-test "a line end will do for a plot's last semicolon" with scenarios {
-  pattern_from("- --width 1m -o job", "IN;PU0,0;PD4000,0,4000,1000\n").expect_summary(Summary {
-    wall: "1000 x 250 mm",
-    lettering: "1000 x 250 mm",
-    sheets: "5 landscape (portrait would take 7)",
-    layout: "2 rows by 4 columns, with 3 left blank",
+test "strokes after SP0 aren't drawn, and IN takes a pen without starting a page" with scenarios {
+  plot = "IN;SP1;PU0,0;PD400,0;SP0;PD9000,9000;IN;PD0,100;"
+  pattern_from("- --width 400mm -o job", plot).expect_summary(Summary {
+    wall: "400 x 100 mm",
+    lettering: "400 x 100 mm",
+    sheets: "2 landscape (portrait would take 3)",
+    layout: "1 row by 2 columns, with 0 left blank",
   })
 }
 
@@ -223,6 +219,33 @@ test "a drawing is solid if its pen is lifted or put away while lines are dashed
   })
 }
 
+test "a plot whose pen is never lowered is refused" with scenarios {
+  expect refusal_of("- --width 1m -o job", each("PU5,5;", "IN;PU0,0,500,500;"))
+    == refused(1, "the plot draws nothing")
+}
+
+test "a single dot is refused" with scenarios {
+  expect refusal_of("- --width 1m -o job", "PU5,5;PD;")
+    == refused(1, "the plot is a single dot, so it can't be enlarged")
+}
+
+test "an arc is refused with its file, line and column" with scenarios {
+  advice = "export the drawing as straight lines (PU, PD, PA and PR)"
+  expect refusal_of("sign.plt --width 1m -o job")
+    == refused(1, "sign.plt:2:1: AA isn't supported: {advice}")
+}
+
+test "a mistake in standard input is refused with its line and column" with scenarios {
+  expect refusal_of("- --width 1m -o job", "PD1,1;\nPD5;")
+    == refused(1, "-:2:1: PD has an x with no y")
+}
+
+test "a plot file that's missing is refused as a wrong option is" with scenarios {
+  expect refusal_of("x.plt --width 1m -o job") == refused(2, "\"x.plt\": no such file or folder")
+}
+
+// --- Comments and set-up ---
+
 test "an export with a title, harmless set-up and a comment is plotted" with scenarios {
   plot = `BP1,"Chop ""PD9,9;"" bar",5,1;WU0;NP8;LA1,4,2,4;PC1,255,0,0;QL50;MT1;TR0;SP1;`
     + "PU0,0;PD3000,0;CO \"PU;\nPD9000,9000;\";PA3000,1000,0,1000,0,0;PU;SP0;EC;PG1;EC1;OE"
@@ -234,20 +257,60 @@ test "an export with a title, harmless set-up and a comment is plotted" with sce
   })
 }
 
-test "a count of over a thousand columns has no comma" with scenarios {
-  pattern = pattern_from("- --width 300m -o job", "PU0,0;PD0,250;PU300000,0;PD300000,250;")
-  pattern.expect_summary(Summary {
-    wall: "300000 x 250 mm",
-    lettering: "300000 x 250 mm",
-    sheets: "2 portrait (landscape would take 4)",
-    layout: "1 row by 1875 columns, with 1873 left blank",
-  })
-
-  expect pattern.file("map.txt").starts_with(pattern.printed)
+test "an inch mark that's written twice is passed over with its comment" with scenarios {
+  plot = `BP1"a",5;CO "12""";PU0,0;PD1000,500;CO "6""" 5;PU2000,0;PD3000,500;`
+  pattern_from("- --width 1m --margin 12.5mm -o job", plot).expect_summary(summary_of_both_strokes)
 }
 
-const far_apart_strokes = "IN;PU0,0;PD100,0;PU600,300;PD700,300;"
-const chop_bar: Str = embed "../examples/chop-bar.plt"
+test "inch marks in comments don't swallow the stroke between them" with scenarios {
+  plot = `CO "12"";PU0,0;PD1000,500;CO "6"";PU2000,0;PD3000,500;`
+  advice = "a quote inside a text has to be written twice"
+  expect refusal_of("- --width 1m -o job", plot)
+    == refused(1, "-:1:31: this comes straight after a closing quote: {advice}")
+}
+
+// --- Files that are cut off ---
+
+test "a line end will do for a plot's last semicolon" with scenarios {
+  pattern_from("- --width 1m -o job", "IN;PU0,0;PD4000,0,4000,1000\n").expect_summary(Summary {
+    wall: "1000 x 250 mm",
+    lettering: "1000 x 250 mm",
+    sheets: "5 landscape (portrait would take 7)",
+    layout: "2 rows by 4 columns, with 3 left blank",
+  })
+}
+
+test "a plot that's cut off in a coordinate gives no pattern" with scenarios {
+  plot = each("IN;PU0,0;PD4000,0,4000,10", "IN;PU0,0;PD4000,0,\n4000,10 \u{1a}")
+  expect refusal_of("- --width 1m -o job", plot)
+    == refused(1, "-:1:10: the file looks cut off: if it's whole, add a semicolon to end this PD")
+}
+
+test "a line end after Ctrl-Z doesn't make a cut number look whole" with scenarios {
+  expect refusal_of("- --width 1m -o job", "IN;PU0,0;PD4000,0,4000,10\u{1a}\u{1a}\n")
+    == refused(1, "-:1:10: the file looks cut off: if it's whole, add a semicolon to end this PD")
+}
+
+test "a plot that's cut off in a comment gives no pattern" with scenarios {
+  plot = "IN;PU0,0;PD100,100;CO\"the border;PU0,100;PD100,0;\n"
+  expect refusal_of("- --width 1m -o job", plot)
+    == refused(1, "-:1:20: the file looks cut off: CO's text is never closed")
+}
+
+// --- Padding and damage ---
+
+test "Ctrl-Z and zero bytes may pad a whole plot together" with scenarios {
+  plot = "PU0,0;PD1000,0;PU;PA2000,500;PD3000,500\r\n\u{1a}\u{0}\u{1a}\n"
+  pattern_from("- --width 1m -o job", plot).expect_summary(summary_of_both_strokes)
+}
+
+test "Ctrl-Z bytes in place of a PU don't join two strokes" with scenarios {
+  plot = "PU0,0;PD1000,0;\u{1a}\u{1a}\u{1a}PA2000,500;PD3000,500;"
+  expect refusal_of("- --width 1m -o job", plot)
+    == refused(1, "-:1:16: the file is damaged: it has Ctrl-Z bytes before its end")
+}
+
+// --- Joining ---
 
 test "a gap that needs as many links as --join allows is filled" with scenarios {
   pattern = pattern_from("- --width 700mm --join 2 -o job", far_apart_strokes)
@@ -282,35 +345,6 @@ test "a gap that needs one link too many is left to be measured" with scenarios 
   expect pattern.names() == "R1C1.plt R2C3.plt hang.txt map.plt map.svg map.txt"
   expect pattern.file("hang.txt").lines()[1]
     == "2. R2C3: measure 504 mm across, 170 mm up, and level it"
-}
-
-test "a sheet whose right marks are past the wall is measured by its left one" with scenarios {
-  plot = "PU0,0;PD1000,0,1000,500;PU4000,0;PD;"
-  pattern = pattern_from("- --width 3m --height 1m --join 0 -o job", plot)
-  pattern.expect_summary(Summary {
-    wall: "3000 x 1000 mm",
-    lettering: "3000 x 375 mm",
-    sheets: "7 portrait (landscape would take 9)",
-    layout: "2 rows by 19 columns, with 31 left blank",
-    hanging: "7 in all (0 to link, 2 to measure)",
-  })
-
-  expect pattern.file("hang.txt").lines()[6]
-    == "7. R1C19: measure 2890 mm across, 322.5 mm up, and level it"
-}
-
-test "a mark that's exactly on the wall's right edge is measured" with scenarios {
-  command = "- --width 310mm --paper 120x120mm --margin 0mm --join 0 -o job"
-  pattern = pattern_from(command, "PU0,0;PD50,50;PU260,0;PD310,50;")
-  pattern.expect_summary(Summary {
-    wall: "310 x 50 mm",
-    lettering: "310 x 50 mm",
-    sheets: "2 landscape (portrait would take 2)",
-    layout: "1 row by 3 columns, with 1 left blank",
-    hanging: "2 in all (0 to link, 2 to measure)",
-  })
-
-  expect pattern.file("hang.txt").lines()[1] == "2. R1C3: measure 210 and 310 mm across, 10 mm up"
 }
 
 test "sheets that meet only at a corner aren't joined without a link" with scenarios {
@@ -375,6 +409,45 @@ test "a --join that isn't a whole number up to 1000, or all, is refused" with sc
   expect is_about_option(refusal_of(command, far_apart_strokes), "--join")
 }
 
+// --- Marks at the wall's right edge ---
+
+test "a mark that's exactly on the wall's right edge is measured" with scenarios {
+  command = "- --width 310mm --paper 120x120mm --margin 0mm --join 0 -o job"
+  pattern = pattern_from(command, "PU0,0;PD50,50;PU260,0;PD310,50;")
+  pattern.expect_summary(Summary {
+    wall: "310 x 50 mm",
+    lettering: "310 x 50 mm",
+    sheets: "2 landscape (portrait would take 2)",
+    layout: "1 row by 3 columns, with 1 left blank",
+    hanging: "2 in all (0 to link, 2 to measure)",
+  })
+
+  expect pattern.file("hang.txt").lines()[1] == "2. R1C3: measure 210 and 310 mm across, 10 mm up"
+}
+
+test "a sheet whose right marks are past the wall is measured by its left one" with scenarios {
+  plot = "PU0,0;PD1000,0,1000,500;PU4000,0;PD;"
+  pattern = pattern_from("- --width 3m --height 1m --join 0 -o job", plot)
+  pattern.expect_summary(Summary {
+    wall: "3000 x 1000 mm",
+    lettering: "3000 x 375 mm",
+    sheets: "7 portrait (landscape would take 9)",
+    layout: "2 rows by 19 columns, with 31 left blank",
+    hanging: "7 in all (0 to link, 2 to measure)",
+  })
+
+  expect pattern.file("hang.txt").lines()[6]
+    == "7. R1C19: measure 2890 mm across, 322.5 mm up, and level it"
+}
+
+// --- The lettering's height on the wall ---
+
+const on_tall_wall = "- -o job --width 700mm --height 2m"
+
+fn pattern_on_tall_wall(options: Str) -> Pattern {
+  pattern_from("{on_tall_wall} {options}", far_apart_strokes)
+}
+
 test "the example is set above a shop's door" with scenarios {
   pattern = pattern_from("- --width 4m --height 3m --bottom 2.1m -o job", chop_bar)
   pattern.expect_summary(Summary {
@@ -385,12 +458,6 @@ test "the example is set above a shop's door" with scenarios {
   })
 
   expect pattern.file("map.txt").starts_with(pattern.printed)
-}
-
-const on_tall_wall = "- -o job --width 700mm --height 2m"
-
-fn pattern_on_tall_wall(options: Str) -> Pattern {
-  pattern_from("{on_tall_wall} {options}", far_apart_strokes)
 }
 
 test "hang.txt measures to where --bottom has moved the sheets" with scenarios {
@@ -463,10 +530,33 @@ test "a --bottom that would put lettering above the wall is refused" with scenar
     == refused(2, "the lettering would pass the top of the wall: --bottom must be at most 1700mm")
 }
 
+test "the highest --bottom that fits depends on the lettering's height" with scenarios {
+  expect refusal_of("- --width 1m --height 2m --bottom 1600.025mm -o job", right_angle)
+    == refused(2, "the lettering would pass the top of the wall: --bottom must be at most 1600mm")
+}
+
+// --- Saving ---
+
+fn asks_for_new_folder(refusal: CommandResult) -> Bool {
+  refusal.exit_code == 3 and refusal.stderr.ends_with("give --out a new or empty folder\n")
+}
+
+test "the folder that's to hold the pattern has to exist" with scenarios {
+  expect refusal_of("l.plt --width 1m -o nowhere/job")
+    == refused(3, "can't create nowhere/job: no such file or folder")
+}
+
 test "neither an earlier pattern nor the drawing is overwritten" with scenarios {
   with_tool(() => {
     write_in_folder("job", "R1C1.plt", "an earlier job")
     expect asks_for_new_folder(run_without_saving("l.plt --width 40cm -o {each("job", "l.plt")}"))
+  })
+}
+
+test "a second job leaves the first one's folder untouched" with scenarios {
+  with_tool(() => {
+    expect run_command(letter_on_a3).exit_code == 0
+    expect asks_for_new_folder(run_without_saving("signs/l.plt --width 2m -o job"))
   })
 }
 
@@ -483,74 +573,5 @@ test "whatever fails, a joined pattern is whole too" with scenarios {
 test "two jobs sent to one folder at once aren't mixed" with scenarios {
   with_tool(() => {
     check_concurrent("l.plt --width 40cm -o job", "l.plt --width 30cm -o job", busy: ["busy"])
-  })
-}
-
-const letter_on_a3 = "signs/l.plt --height 60cm --paper A3 --mark-pen 2 -o job"
-
-test "a job may have its own paper, and a second pen for its marks" with scenarios {
-  pattern = pattern_from(letter_on_a3)
-  pattern.expect_summary(Summary {
-    wall: "800 x 600 mm",
-    lettering: "800 x 600 mm",
-    sheets: "5 landscape (portrait would take 5)",
-    layout: "3 rows by 3 columns, with 4 left blank",
-  })
-
-  expect pattern.names() == "R1C1.plt R1C2.plt R1C3.plt R2C1.plt R3C1.plt map.plt map.svg map.txt"
-  for name, plot in pattern.files {
-    if name.ends_with(".plt") { expect pens_in(plot) == "SP1;SP2;SP0;" }
-  }
-}
-
-fn pens_in(plot: Str) -> Text { plot.lines().filter(line => line.starts_with("SP")).join("") }
-
-const right_angle = "IN;PU0,0;PD1000,0,1000,400;"
-
-test "the overlap may be a third of the short side inside the margins" with scenarios {
-  pattern = pattern_from("- --width 1m --paper letter --overlap 61.95mm -o job", right_angle)
-  pattern.expect_summary(Summary {
-    wall: "1000 x 400 mm",
-    lettering: "1000 x 400 mm",
-    sheets: "8 landscape (portrait would take 9)",
-    layout: "3 rows by 6 columns, with 10 left blank",
-  })
-}
-
-test "an overlap that's one unit over a third is refused" with scenarios {
-  expect refusal_of("- --width 1m --paper letter --overlap 61.975mm -o job", right_angle)
-    == refused(2, "--overlap must be at most a third of the short side, inside the margins")
-}
-
-test "strokes after SP0 aren't drawn, and IN takes a pen without starting a page" with scenarios {
-  plot = "IN;SP1;PU0,0;PD400,0;SP0;PD9000,9000;IN;PD0,100;"
-  pattern_from("- --width 400mm -o job", plot).expect_summary(Summary {
-    wall: "400 x 100 mm",
-    lettering: "400 x 100 mm",
-    sheets: "2 landscape (portrait would take 3)",
-    layout: "1 row by 2 columns, with 0 left blank",
-  })
-}
-
-test "an arc is refused with its file, line and column" with scenarios {
-  advice = "export the drawing as straight lines (PU, PD, PA and PR)"
-  expect refusal_of("sign.plt --width 1m -o job")
-    == refused(1, "sign.plt:2:1: AA isn't supported: {advice}")
-}
-
-test "a plot whose pen is never lowered is refused" with scenarios {
-  expect refusal_of("- --width 1m -o job", each("PU5,5;", "IN;PU0,0,500,500;"))
-    == refused(1, "the plot draws nothing")
-}
-
-test "the highest --bottom that fits depends on the lettering's height" with scenarios {
-  expect refusal_of("- --width 1m --height 2m --bottom 1600.025mm -o job", right_angle)
-    == refused(2, "the lettering would pass the top of the wall: --bottom must be at most 1600mm")
-}
-
-test "a second job leaves the first one's folder untouched" with scenarios {
-  with_tool(() => {
-    expect run_command(letter_on_a3).exit_code == 0
-    expect asks_for_new_folder(run_without_saving("signs/l.plt --width 2m -o job"))
   })
 }
