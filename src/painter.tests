@@ -6,7 +6,27 @@ import ./geometry { Line, Point, Rect }
 import ./helpers { Small, looks_like }
 import ./main
 
+// The painter has a ruler of their own, so that a slip in measure.stet would show.
+const units_per_mm = 40
+
+fn mm(count: Int) -> Int { count * units_per_mm }
+fn in_mm(units: Int) -> F64 { F64(units) / F64(units_per_mm) }
+
+fn wall_of(width: Int, height: Int) -> Rect {
+  Rect { left: 0, bottom: 0, right: width, top: height }
+}
+
+fn options_for(wall: Rect) -> Text { "--width {in_mm(wall.right)}mm --height {in_mm(wall.top)}mm" }
+
 data Move { x: Small, y: Small, is_down: Bool }
+
+// A pattern that the painter asks for.
+data Request { moves: List<Move>, options: Text, is_fed_sideways: Bool = false }
+
+fn saved(path: Str) -> Text { read_file(path) else panic("the file was saved") }
+
+const mark_radius = mm(5)
+const lines_per_mark = 6
 
 // The sheet's marks are at the corners of `frame`. Everything is in wall coordinates.
 data HungSheet { row_name: Text, column_name: Text, frame: Rect, lettering: List<Line> }
@@ -34,11 +54,11 @@ fn hang(row: Str, lettering_corner: Point) -> HungSheet {
   words = row.words().list()
   [left, right, bottom, top] =
     words[1..5].filter_map(word => word.to_int()) else panic("four numbers")
-  plot = read_file("job/{words[0]}.plt") else panic("each listed sheet has a plot")
-  (lettering, some(guides)) = plot.cut_text("SP2;") else panic("marks have their own pen")
+  Picture { lettering, guides } = read_plot("job/{words[0]}.plt")
 
-  // Each mark has six lines, and the first runs through its center.
-  centers = plotted(guides)[..24].chunks(6).map(mark => middle(mark[0]))
+  // The four marks come first, and each one's first line runs through its center.
+  marks = guides[..4 * lines_per_mark]
+  centers = marks.chunks(lines_per_mark).map(mark => middle(mark[0]))
 
   // Two pins fix the sheet. It's turned and slid to meet them, and never flipped.
   pin = centers[0]
@@ -53,8 +73,14 @@ fn hang(row: Str, lettering_corner: Point) -> HungSheet {
   expect words[0] == row_name + column_name
 
   // That name is plotted upright, between the two bottom marks.
-  name = placing.apply_to_lines(plotted(guides)[24..])
-  between = Rect { left: left + 200, bottom: bottom - 200, right: right - 200, top: bottom + 200 }
+  name = placing.apply_to_lines(guides[marks.size..])
+  between = Rect {
+    left: left + mark_radius,
+    bottom: bottom - mark_radius,
+    right: right - mark_radius,
+    top: bottom + mark_radius,
+  }
+
   expect looks_like(name, font.draw([row_name + column_name]))
   expect name.all(line => between.has_line(line))
 
@@ -62,7 +88,7 @@ fn hang(row: Str, lettering_corner: Point) -> HungSheet {
     row_name,
     column_name,
     frame: Rect { left, bottom, right, top },
-    lettering: placing.apply_to_lines(plotted(lettering)),
+    lettering: placing.apply_to_lines(lettering),
   }
 }
 
@@ -95,29 +121,36 @@ fn is_on(point: Point, line: Line) -> Bool {
 }
 
 // Saves the pattern in job/, and hangs all its sheets.
-fn plot_and_hang(
-  plot: Str,
-  wall_options: Str,
-  lettering_corner: Point,
-  is_fed_sideways: Bool,
-) -> List<HungSheet> {
-  save_pattern(plot, wall_options, is_fed_sideways, "job").map(row => hang(row, lettering_corner))
+fn Request.plot_and_hang(self, lettering_corner: Point) -> List<HungSheet> {
+  @save_in("job").map(row => hang(row, lettering_corner))
+}
+
+// The other request has to give just these sheets, with the very same plots as they have in job/.
+fn expect_same_plots(sheets: [HungSheet], other: Request) {
+  names = sheets.map(sheet => sheet.name())
+  expect names == other.save_in("other").map(row => copy row.cut(' ').0)
+  for name in names { expect saved("job/{name}.plt") == saved("other/{name}.plt") }
 }
 
 // Returns each sheet's row of map.txt.
-fn save_pattern(plot: Str, wall_options: Str, is_fed_sideways: Bool, folder: Str) -> List<Text> {
-  // The overlap is an odd number of units, so a sheet reaches at least 400 beyond its marks.
-  paper = if is_fed_sideways { "210x297mm" } else { "a4" }
-  command = "- {wall_options} --overlap 20.025mm --paper {paper} --mark-pen 2 -o {folder}"
-  expect run_command(command, input: plot).exit_code == 0
-  list = read_file("{folder}/map.txt") else panic("the list was saved")
+fn Request.save_in(self, folder: Str) -> List<Text> {
+  paper = if @is_fed_sideways { "210x297mm" } else { "a4" }
+  command = "- {@options} --overlap {in_mm(overlap)}mm --paper {paper} --mark-pen 2 -o {folder}"
+  expect run_command(command, input: plot_of(@moves)).exit_code == 0
+  list = saved("{folder}/map.txt")
   positions = list.split_text("\n\n").last() else panic("it ends with a table")
   positions.lines()[1..].map(row => copy row)
 }
 
-// Two dots make the drawing 40 units square, so a wall of 500 mm enlarges it 500 times.
+// This is an odd number of units, so a mark can't be exactly in its middle.
+const overlap = mm(20) + 1
+
+// Every drawing is a square of this side, so the lettering is a square too.
+const drawing_side = 40
+
+// Dots at two corners set the drawing's size, whatever the moves are.
 fn plot_of(moves: [Move]) -> Text {
-  var plot = "PU40,40;PD;PU0,0;PD;"
+  var plot = "PU{drawing_side},{drawing_side};PD;PU0,0;PD;"
   for move in moves {
     plot.add(if move.is_down { "PD{move.x},{move.y};" } else { "PU{move.x},{move.y};" })
   }
@@ -129,16 +162,11 @@ test "the sheets, hung by their marks, show the drawing and nothing else" (
   moves: List<Move>,
   is_fed_sideways: Bool,
 ) with scenarios {
-  var drawn: List<Line> = [Line(20_000, 20_000, 20_000, 20_000), Line(0, 0, 0, 0)]
-  var at = Point(0, 0)
-  for move in moves {
-    to = Point(500 * move.x, 500 * move.y)
-    if move.is_down { drawn.push(Line { from: at, to }) }
-    at = to
-  }
-
+  side = mm(500)
+  drawn = enlarged(moves, side)
+  request = Request { moves, options: "--width {in_mm(side)}mm", is_fed_sideways }
   scenarios.run(main.main, autostart: false, () => {
-    sheets = plot_and_hang(plot_of(moves), "--width 500mm", Point(0, 0), is_fed_sideways)
+    sheets = request.plot_and_hang(Point(0, 0))
     for sheet in sheets {
       expect not sheet.lettering.is_empty()
       for piece in sheet.lettering {
@@ -148,6 +176,20 @@ test "the sheets, hung by their marks, show the drawing and nothing else" (
 
     for line in drawn { expect_shown(line, sheets) }
   })
+}
+
+// The lines of `plot_of(moves)` at a size that's a whole multiple of the drawing's.
+fn enlarged(moves: [Move], side: Int) -> List<Line> {
+  factor = side / drawing_side
+  var lines: List<Line> = [Line(side, side, side, side), Line(0, 0, 0, 0)]
+  var at = Point(0, 0)
+  for move in moves {
+    to = Point(factor * move.x, factor * move.y)
+    if move.is_down { lines.push(Line { from: at, to }) }
+    at = to
+  }
+
+  lines
 }
 
 fn expect_shown(line: Line, sheets: [HungSheet]) {
@@ -161,40 +203,42 @@ fn expect_shown(line: Line, sheets: [HungSheet]) {
   }
 }
 
+// A sheet reaches at least half the overlap beyond its marks.
 fn HungSheet.covers(self, point: Point) -> Bool {
-  @frame.left - 400 <= point.x <= @frame.right + 400
-    and @frame.bottom - 400 <= point.y <= @frame.top + 400
+  reach = overlap / 2
+  @frame.left - reach <= point.x <= @frame.right + reach
+    and @frame.bottom - reach <= point.y <= @frame.top + reach
 }
 
-type Margin = Int where 0 <= it <= 3000  // Any more leaves too little of A4 for the overlap.
+// Any more leaves too little of A4 for the overlap.
+type Margin = Int where 0 <= it <= 75 * units_per_mm
 
 test "a sheet that's cut as map.txt says has no blank edge to hide lettering, and loses no ink" (
   margin: Margin,
   is_fed_sideways: Bool,
 ) with scenarios {
   (width, height) = if is_fed_sideways { (210, 297) } else { (297, 210) }
-  options = "--paper {width}x{height}mm --margin {F64(margin) / 40.0}mm {each("", "--join 0")}"
+  options = "--paper {width}x{height}mm --margin {in_mm(margin)}mm {each("", "--join 0")}"
   scenarios.run(main.main, autostart: false, () => {
     // These two strokes run right across the first sheet, and on to its neighbors.
     command = "- --width 300mm {options} --mark-pen 2 -o job"
     expect run_command(command, input: "PU0,1;PD0,0,1,0;").exit_code == 0
-    plot = read_file("job/R1C1.plt") else panic("the corner has a plot")
-    ink = geometry.bounds(plotted(plot.cut_text("SP2;").0))
+    ink = geometry.bounds(read_plot("job/R1C1.plt").lettering)
     cut = width_to_cut()
-    expect (40 * width - 2 * cut, 40 * height - 2 * cut) == (ink.width(), ink.height())
+    expect (mm(width) - 2 * cut, mm(height) - 2 * cut) == (ink.width(), ink.height())
   })
 }
 
 // How many units map.txt has the painter cut off an edge.
 fn width_to_cut() -> Int {
-  list = read_file("job/map.txt") else panic("the list was saved")
+  list = saved("job/map.txt")
   (_, some(rest)) = list.cut_text("Cut the ") else return 0
   in_units(rest.cut_text(" mm").0)
 }
 
 fn in_units(millimetres: Str) -> Int {
   length = millimetres.to_float() else panic("a length is a number")
-  (40.0 * length).round().to_int() else panic("a length is finite")
+  (F64(units_per_mm) * length).round().to_int() else panic("a length is finite")
 }
 
 test "both maps show the hung sheets' lettering, and name each sheet at its place" (
@@ -202,14 +246,12 @@ test "both maps show the hung sheets' lettering, and name each sheet at its plac
   is_fed_sideways: Bool,
 ) with scenarios {
   // One wall's map lies along the paper, and the other's is turned.
-  (width, height) = each((800, 500), (500, 800))
-  wall = Rect { left: 0, bottom: 0, right: 40 * width, top: 40 * height }
+  side = mm(500)
+  wall = each(wall_of(mm(800), side), wall_of(side, mm(800)))
+  request = Request { moves, options: options_for(wall), is_fed_sideways }
   scenarios.run(main.main, autostart: false, () => {
-    options = "--width {width}mm --height {height}mm"
-    corner = Point((wall.right - 20_000) / 2, (wall.top - 20_000) / 2)
-    sheets = plot_and_hang(plot_of(moves), options, corner, is_fed_sideways)
-    expect_on_map(plotted_map(), wall, sheets)
-    expect_on_map(screen_map(), wall, sheets)
+    corner = Point((wall.right - side) / 2, (wall.top - side) / 2)
+    expect_on_both_maps(wall, request.plot_and_hang(corner))
   })
 }
 
@@ -217,31 +259,30 @@ test "joining adds only sheets with no lettering, which hang by their marks and 
   moves: List<Move>,
   is_fed_sideways: Bool,
 ) with scenarios {
-  wall = Rect { left: 0, bottom: 0, right: 32_000, top: 32_000 }
-  options = "--width 800mm --join {each("1", "all")}"
+  side = mm(800)
+  unjoined = Request { moves, options: "--width {in_mm(side)}mm", is_fed_sideways }
+  joined = unjoined.adding("--join {each("1", "all")}")
   scenarios.run(main.main, autostart: false, () => {
-    sheets = plot_and_hang(plot_of(moves), options, Point(0, 0), is_fed_sideways)
+    sheets = joined.plot_and_hang(Point(0, 0))
     expect sheets.map(sheet => (sheet.frame.bottom, sheet.frame.left)).is_sorted()
-    expect_on_map(plotted_map(), wall, sheets)
-    expect_on_map(screen_map(), wall, sheets)
-
-    unjoined = save_pattern(plot_of(moves), "--width 800mm", is_fed_sideways, "unjoined")
-    nonblank = sheets.filter(sheet => not sheet.lettering.is_empty()).map(sheet => sheet.name())
-    expect nonblank == unjoined.map(row => copy row.cut(' ').0)
-    for name in nonblank {
-      expect read_file("job/{name}.plt") == read_file("unjoined/{name}.plt")
-    }
+    expect_on_both_maps(wall_of(side, side), sheets)
+    expect_same_plots(sheets.filter(sheet => not sheet.lettering.is_empty()), unjoined)
   })
+}
+
+fn Request.adding(self, option: Str) -> Request {
+  Request { ..self, options: "{@options} {option}" }
 }
 
 test "following hang.txt hangs each sheet once, by measuring or by two marks of an earlier one" (
   moves: List<Move>,
 ) with scenarios {
-  follow_hanging_list(moves, 40_000, 4000, each("0", "1", "all"))
+  (side, spare) = (mm(1000), mm(100))
+  follow_hanging_list(moves, side, spare, each("0", "1", "all"))
 }
 
-type Side = Int where 1 <= it <= 24_000
-type Spare = Int where 0 <= it <= 10_000  // The most is room for a whole sheet's marks.
+type Side = Int where 1 <= it <= 600 * units_per_mm
+type Spare = Int where 0 <= it <= 250 * units_per_mm  // That's room for a whole sheet's marks.
 
 test "on any wall, hang.txt measures to a right mark just if it isn't past the wall's edge" (
   moves: List<Move>,
@@ -253,18 +294,18 @@ test "on any wall, hang.txt measures to a right mark just if it isn't past the w
 
 // The lettering is a square as high as the wall, with `spare` units to its left and to its right.
 fn follow_hanging_list(moves: [Move], side: Int, spare: Int, limit: Str) {
-  wall = Rect { left: 0, bottom: 0, right: side + 2 * spare, top: side }
-  options = "--width {F64(wall.right) / 40.0}mm --height {F64(wall.top) / 40.0}mm --join {limit}"
+  wall = wall_of(side + 2 * spare, side)
+  request = Request { moves, options: "{options_for(wall)} --join {limit}" }
   scenarios.run(main.main, autostart: false, () => {
-    var unhung = plot_and_hang(plot_of(moves), options, Point(spare, 0), false)
+    var unhung = request.plot_and_hang(Point(spare, 0))
     var hung = Map<Text, Rect>()
-    list = read_file("job/hang.txt") else panic("the order was saved")
+    list = saved("job/hang.txt")
     for index, line in list.lines() {
-      (heading, some(placing)) = line.cut_text(": ") else panic("each line has a colon")
+      (heading, some(direction)) = line.cut_text(": ") else panic("each line has a colon")
       at = unhung.find_where(sheet => heading == "{index + 1}. {sheet.title()}")
       sheet = unhung.remove(at else panic("each line is for a sheet that's still to hang"))
-      expect placings_of(sheet.frame, hung, wall).has(placing)
-      if limit == "all" { expect placing.starts_with("measure") == (index == 0) }
+      expect directions_of(sheet.frame, hung, wall).has(direction)
+      if limit == "all" { expect direction.starts_with("measure") == (index == 0) }
       hung[sheet.name()] = sheet.frame
     }
 
@@ -277,30 +318,30 @@ fn HungSheet.title(self) -> Text {
 }
 
 // Every true way to say where the sheet with these marks goes, that a painter could follow.
-fn placings_of(frame: Rect, hung: Map<Text, Rect>, wall: Rect) -> List<Text> {
+fn directions_of(frame: Rect, hung: Map<Text, Rect>, wall: Rect) -> List<Text> {
   Rect { left, bottom, right, top } = frame
-  (first, second, up) = (F64(left) / 40.0, F64(right) / 40.0, F64(bottom) / 40.0)
+  (first, second, up) = (in_mm(left), in_mm(right), in_mm(bottom))
   measured = if right <= wall.right {
     "measure {first} and {second} mm across, {up} mm up"
   } else {
     "measure {first} mm across, {up} mm up, and level it"
   }
 
-  var placings: List<Text> = [measured]
+  var directions: List<Text> = [measured]
   for name, other in hung {
     common = corners_of(frame).filter(mark => corners_of(other).has(mark))
     if common.size != 2 { continue }
-    if common.all(mark => mark.x == left) { placings.push("right of {name}") }
-    if common.all(mark => mark.x == right) { placings.push("left of {name}") }
-    if common.all(mark => mark.y == bottom) { placings.push("above {name}") }
-    if common.all(mark => mark.y == top) { placings.push("below {name}") }
+    if common.all(mark => mark.x == left) { directions.push("right of {name}") }
+    if common.all(mark => mark.x == right) { directions.push("left of {name}") }
+    if common.all(mark => mark.y == bottom) { directions.push("above {name}") }
+    if common.all(mark => mark.y == top) { directions.push("below {name}") }
   }
 
-  placings
+  directions
 }
 
-// Lettering that's 500 mm high leaves this many units free on a wall of 800 mm.
-const spare_height = 12_000
+// How much higher the wall is than the lettering.
+const spare_height = mm(300)
 
 type Height = Int where 0 <= it <= spare_height
 
@@ -309,36 +350,37 @@ test "with --bottom, the very same plots hang with their lowest ink at that heig
   is_fed_sideways: Bool,
   up: Height,
 ) with scenarios {
-  wall = Rect { left: 0, bottom: 0, right: 20_000, top: 32_000 }
-  options = "--width 500mm --height 800mm {each("", "--join all")}"
+  side = mm(500)
+  wall = wall_of(side, side + spare_height)
+  centered =
+    Request { moves, options: options_for(wall), is_fed_sideways }.adding(each("", "--join all"))
   scenarios.run(main.main, autostart: false, () => {
-    moved = "{options} --bottom {F64(up) / 40.0}mm"
-    sheets = plot_and_hang(plot_of(moves), moved, Point(0, up), is_fed_sideways)
+    sheets = centered.adding("--bottom {in_mm(up)}mm").plot_and_hang(Point(0, up))
     expect geometry.bounds(sheets.flat_map(sheet => sheet.lettering))
-      == Rect { ..wall, bottom: up, top: up + 20_000 }
-    expect_on_map(plotted_map(), wall, sheets)
-    expect_on_map(screen_map(), wall, sheets)
-
-    centered = save_pattern(plot_of(moves), options, is_fed_sideways, "centered")
-    names = sheets.map(sheet => sheet.name())
-    expect names == centered.map(row => copy row.cut(' ').0)
-    for name in names {
-      expect read_file("job/{name}.plt") == read_file("centered/{name}.plt")
-    }
+      == Rect { ..wall, bottom: up, top: up + side }
+    expect_on_both_maps(wall, sheets)
+    expect_same_plots(sheets, centered)
   })
 }
 
-data AssemblyMap { lettering: List<Line>, guides: List<Line> }
+// What a sheet or a map shows. The guides are all that isn't lettering.
+data Picture { lettering: List<Line>, guides: List<Line> }
 
-fn plotted_map() -> AssemblyMap {
-  plot = read_file("job/map.plt") else panic("the map was saved")
+// The job has to have been saved with --mark-pen 2.
+fn read_plot(path: Str) -> Picture {
+  plot = saved(path)
   (lettering, some(guides)) = plot.cut_text("SP2;") else panic("guides have their own pen")
-  AssemblyMap { lettering: plotted(lettering), guides: plotted(guides) }
+  Picture { lettering: plotted(lettering), guides: plotted(guides) }
 }
 
-fn screen_map() -> AssemblyMap {
-  svg = read_file("job/map.svg") else panic("the map was saved")
-  AssemblyMap { lettering: path_in(svg, "black"), guides: path_in(svg, "steelblue") }
+fn expect_on_both_maps(wall: Rect, sheets: [HungSheet]) {
+  expect_on_map(read_plot("job/map.plt"), wall, sheets)
+  expect_on_map(screen_map(), wall, sheets)
+}
+
+fn screen_map() -> Picture {
+  svg = saved("job/map.svg")
+  Picture { lettering: path_in(svg, "black"), guides: path_in(svg, "steelblue") }
 }
 
 fn path_in(svg: Str, color: Str) -> List<Line> {
@@ -350,7 +392,7 @@ fn path_in(svg: Str, color: Str) -> List<Line> {
   numbers.chunks(4).map(line => Line(line[0], -line[1], line[2], -line[3]))
 }
 
-fn expect_on_map(map: AssemblyMap, wall: Rect, sheets: [HungSheet]) {
+fn expect_on_map(map: Picture, wall: Rect, sheets: [HungSheet]) {
   // The first guide is the wall's bottom edge, which says how to hold the map and what its scale
   // is.
   Line { from: pin, to: end } = map.guides[0]
