@@ -14,7 +14,7 @@ data Picture { lettering: List<Line>, guides: List<Line> }
 
 // The map on one sheet of the job's paper.
 pub fn plot(job: Job, mark_pen: PenNumber) -> Text {
-  claim sheet_plot.stays_within(result, job.grid().area)
+  claim sheet_plot.stays_within(result, job.choice.chosen.grid.area)
 
   full_size = picture(job)
   around = geometry.bounds(full_size.guides)

@@ -50,19 +50,10 @@ pub fn Problem.is_in_drawing(self) -> Bool {
 // lettering is centered. Only a job that has been joined has an order to hang it in.
 pub data Job { wall: Rect, bottom: Length?, choice: Choice, order: List<Step>? = none }
 
-pub fn Job.grid(self) -> Grid {
-  claim result == @choice.chosen.grid
+pub fn Job.grid(self) -> Grid { @choice.chosen.grid }
 
-  @choice.chosen.grid
-}
-
-// The nonblank sheets, without any links.
-pub fn Job.sheets(self) -> [Sheet] {
-  // The claims on saving call this too, so they couldn't tell if it left a sheet out.
-  claim result == @choice.chosen.sheets
-
-  @choice.chosen.sheets
-}
+// The nonblank sheets. Claims read `choice` for themselves, so that they check this and `grid` too.
+pub fn Job.sheets(self) -> [Sheet] { @choice.chosen.sheets }
 
 pub fn plot_area(paper: Paper, margin: Length, overlap: Length) -> PlotArea {
   claim if succeeds { result.width + 2 * margin.units == paper.width.units }
@@ -198,11 +189,12 @@ fn in_proportion(side: Units?, numerator: Int, denominator: Int) -> Units? {
 // Whether the job has an order that hangs all its sheets, or has no order if no limit was given.
 pub spec fn Job.is_joined(self, limit: LinkLimit?) -> Bool {
   most = limit else return @order is none
-  @order is some(steps) and hanging.is_order_of(steps, @sheets().map(sheet => sheet.cell), most)
+  @order is some(steps)
+    and hanging.is_order_of(steps, @choice.chosen.sheets.map(sheet => sheet.cell), most)
 }
 
 pub fn Job.join(edit self, limit: LinkLimit) {
-  proved require @sheets().all_distinct(sheet => sheet.cell)
+  proved require @choice.chosen.sheets.all_distinct(sheet => sheet.cell)
   claim @is_joined(limit)
 
   // Neither the orientation nor any nonblank sheet changes.

@@ -78,7 +78,7 @@ fn report(exit_code: u8, message: Str) -> u8 {
 fn run(options: Options) {
   // The job that's saved is of the drawing that was read, on the wall and paper that were given.
   claim before save(_, saved, margin, mark_pen) {
-    area = saved.grid().area
+    area = saved.choice.chosen.grid.area
     (last plot_reader.read returned drawing and saved.is_of(drawing, area))
       and job.is_wall(saved.wall, options.width, options.height)
       and saved.bottom == options.bottom
@@ -126,32 +126,31 @@ fn read_drawing(plot: cli.FileOrDash) -> List<Line> {
 // A job knows only the paper inside the margins, so `margin` comes beside it, for map.txt to say
 // how much to cut off.
 fn save(folder: Path, planned: Job, margin: Length, mark_pen: PenNumber) {
-  proved require every sheet in planned.sheets() {
-    planned.grid().covers_all(sheet.cell, sheet.lines)
-  }
+  spec chosen = planned.choice.chosen
+  proved require every sheet in chosen.sheets { chosen.grid.covers_all(sheet.cell, sheet.lines) }
 
   // Each sheet's plot is added under its own name, and nothing else is but the maps and hang.txt.
   claim before add_file(_, name, contents) {
     name is "map.plt" | "map.svg" | "map.txt" | "hang.txt" or any sheet: Sheet {
-      (planned.sheets().has(sheet) or (planned.links().has(sheet.cell) and sheet.lines.is_empty()))
+      (chosen.sheets.has(sheet) or (planned.links().has(sheet.cell) and sheet.lines.is_empty()))
         and name == "{sheet.cell.name()}.plt"
-        and sheet_plot.shows_sheet(contents, planned.grid(), sheet, mark_pen)
+        and sheet_plot.shows_sheet(contents, chosen.grid, sheet, mark_pen)
     }
   }
 
   claim before add_file(_, name, contents) {
-    if name == "map.plt" { sheet_plot.stays_within(contents, planned.grid().area) }
+    if name == "map.plt" { sheet_plot.stays_within(contents, chosen.grid.area) }
   }
 
   claim before add_file(_, name, contents) {
     if name == "hang.txt" {
       planned.order is some(order)
-        and hanging_list.is_list_of(contents, planned.wall, planned.grid(), order)
+        and hanging_list.is_list_of(contents, planned.wall, chosen.grid, order)
     }
   }
 
   claim if succeeds {
-    every sheet in planned.sheets() { add_file(name: "{sheet.cell.name()}.plt") returned _ }
+    every sheet in chosen.sheets { add_file(name: "{sheet.cell.name()}.plt") returned _ }
   }
 
   claim if succeeds {
