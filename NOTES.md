@@ -24,17 +24,10 @@
 15. hang.txt never has me measure to a sheet's right mark that's past the wall's right edge.
 
 ## Other rules
-- Plots are HP-GL at 40 units to the millimetre, with 0,0 at the margins' corner.
-- Arcs, circles and labels are refused, since skipping one would lose part of a sign.
-- A sheet whose only lettering is in an overlap is nonblank, so it's plotted and counted.
-- map.plt is one sheet, however large the job.
 - There's no limit on a job's sheets or links. The time that `--join` adds grows with the square of the
   nonblank sheets: under a second for 9,000, and about 25 seconds for 90,000.
-- Landscape is chosen when both orientations need the same number of sheets.
-- Sheets are laid from the lettering's bottom left corner. The grid isn't slid about to save paper.
-- The top row and the right column may overhang the wall, and so may their outer marks.
-- With `--bottom`, the lettering may touch the wall's top edge. Any higher, and the run exits with 2,
-  gives the highest `--bottom` that fits, and saves nothing. Sheets and marks that overhang don't count.
+- The top row and the right column may overhang the wall, and so may their outer marks. Only the
+  lettering limits `--bottom`, and it may touch the wall's top edge.
 - `--bottom` without both `--width` and `--height` is refused before the plot is read.
 - The summary gives the lettering's height on the wall whenever `--bottom` is given, even if that's
   where centering would have put it.
@@ -47,25 +40,22 @@
 - Every sheet has all four marks, even beside a blank one. They're 10 mm across, or as wide as the
   overlap if that's less.
 - `--join` takes digits alone, or `all` in small letters. `007` is 7, and `+7` is refused.
-- The next sheet to hang is the unhung nonblank one that's nearest to a hung sheet or link, in rows
-  apart plus columns apart. A tie goes to the earliest unhung sheet, and then to the earliest hung
-  one: the lowest, and then the furthest left.
+- In the hanging order, how near a sheet is to a hung sheet or link is their rows apart plus their
+  columns apart. A tie goes to the earliest unhung sheet, and then to the earliest hung one: the lowest,
+  and then the furthest left.
 - Links go from the hung sheet along its row, and then up or down. If that takes more than `--join`
   allows, or nothing is hung yet, the earliest of all the unhung nonblank sheets is measured instead.
 - A link is written like any other sheet, so its plot selects pen 1, and draws nothing with it, before
   the mark pen. It's neither nonblank nor "left blank".
-- All the drawing's pens become pen 1. After `SP0`, nothing is drawn until the next pen, `IN` or `BP`.
+- All the drawing's pens become one, and their widths are dropped.
 - `IN` lifts the pen and returns it to 0,0, in absolute steps. `PG` lifts it where it is, and `SP`
   leaves it lifted or lowered as it was.
-- Pen widths are dropped.
-- Drawing on a second page is refused.
 - A file that's damaged by zero bytes or Ctrl-Z is refused for that, whatever else is wrong with it.
 - Sequences for the serial line, such as `ESC.I81;;17:`, are passed over between instructions.
 - A semicolon or a line end doesn't end a file's last move if it's among a serial sequence's settings.
 - Coordinates are read to six decimal places. They, and all lengths, are limited to HP-GL/2's range
   of 2^30 units. So are a plot's other numbers, except those of `WU`, `NP`, `LA`, `PC`, `QL`, `MT`,
   `TR`, `EC`, `OE`, `CO` and `BP`.
-- A plot doesn't eject its sheet, since not every plotter knows how.
 - The folder that's to hold `--out` has to exist, and `--out` can't be `.` or a symbolic link. An empty
   folder is replaced, so a terminal that's inside it has to enter it again to see the pattern.
 - A run that's killed while saving leaves .partial-tree-of-NAME beside `--out`, until the next run
