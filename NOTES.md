@@ -48,8 +48,8 @@
 - A link is written like any other sheet, so its plot selects pen 1, and draws nothing with it, before
   the mark pen. It's neither nonblank nor "left blank".
 - All the drawing's pens become one, and their widths are dropped.
-- `IN` lifts the pen and returns it to 0,0, in absolute steps. `PG` lifts it where it is, and `SP`
-  leaves it lifted or lowered as it was.
+- `IN` lifts the pen and returns it to 0,0, with absolute coordinates. `PG` lifts it where it is, and
+  `SP` leaves it lifted or lowered as it was.
 - A file that's damaged by zero bytes or Ctrl-Z is refused for that, whatever else is wrong with it.
 - Sequences for the serial line, such as `ESC.I81;;17:`, are passed over between instructions.
 - A semicolon or a line end doesn't end a file's last move if it's among a serial sequence's settings.

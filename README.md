@@ -205,7 +205,7 @@ its 0,0 is at the margins' corner. No plot has been tried on a real plotter.
 
 ## What's only tested
 
-These are tested, and no proof covers them. The first two come before and after everything that's proved.
+These are tested, and no proof covers them. The first two gaps apply to every row of the table above.
 
 - **Reading your plot** is only tested: turning the file into instructions, and following each in turn.
   That includes which files are refused, such as one that's cut off, and that a comment or set-up that's
